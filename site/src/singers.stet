@@ -1,0 +1,19 @@
+// The eight carolers, and what each of their voices can do.
+
+// They're listed from the deepest voice to the highest, which is also the order that they walk in.
+pub table Caroler | title: Str | color: Literal {
+  bram            | "Bram"     | "#7f9cf5"
+  otto            | "Otto"     | "#4fc3e8"
+  hugh            | "Hugh"     | "#45c9a5"
+  tom             | "Tom"      | "#a3d160"
+  maud            | "Maud"     | "#f0d264"
+  edie            | "Edie"     | "#f5a45c"
+  nell            | "Nell"     | "#f39ac7"
+  pip             | "Pip"      | "#c09af5"
+}
+
+// A pitch is a MIDI note number, so 60 is middle C and a semitone is 1. The breath is how many
+// beats they can sing without a rest.
+pub data Singer { who: Caroler, lowest: Int, highest: Int, breath: Int }
+
+pub fn Singer.reaches(self, pitch: Int) -> Bool { @lowest <= pitch <= @highest }
