@@ -1,6 +1,6 @@
 // Who sings what in one phrase. A part gets onto a sheet only through `offer`, which refuses any
 // that would break a rule, so the code that chooses the parts can't break one either.
-import ./music { Note, ticks_per_beat }
+import ./music { Note, ticks_per_beat, tone_of }
 import ./singers { Singer }
 
 pub type Part = rest | melody | harmony(pitch: Int)
@@ -59,6 +59,30 @@ pub fn Sheet.pitch(self, voice: Int, at: Int) -> Int? {
     :melody => @notes[at].pitch
     :harmony(pitch) => pitch
   }
+}
+
+// Whether anyone sings this tone, in any octave.
+pub fn Sheet.has_tone(self, at: Int, tone: Int) -> Bool {
+  for voice in 0..@singers.size {
+    if @pitch(voice, at) is some(pitch) and tone_of(pitch) == tone { return true }
+  }
+
+  false
+}
+
+// How many notes of the melody nobody sings.
+pub fn Sheet.lost(self) -> Int {
+  List.filled_by(@notes.size, at => @lead(at)).count(lead => lead is none)
+}
+
+// How many notes have all three tones of their chord.
+pub fn Sheet.full_chords(self) -> Int {
+  var count = 0
+  for at, note in @notes {
+    if note.chord.tones().all(tone => @has_tone(at, tone)) { count += 1 }
+  }
+
+  count
 }
 
 // Gives the voice this part if it's free, and the rules allow it. Returns whether it did.

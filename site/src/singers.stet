@@ -1,4 +1,5 @@
 // The eight carolers, and what each of their voices can do.
+import ./music { tone_of }
 
 // They're listed from the deepest voice to the highest, which is also the order that they walk in.
 pub table Caroler | title: Str | color: Literal {
@@ -17,3 +18,22 @@ pub table Caroler | title: Str | color: Literal {
 pub data Singer { who: Caroler, lowest: Int, highest: Int, breath: Int }
 
 pub fn Singer.reaches(self, pitch: Int) -> Bool { @lowest <= pitch <= @highest }
+
+// How far a pitch is from the middle of the singer's range, in half-semitones.
+pub fn Singer.strain(self, pitch: Int) -> Int { (2 * pitch - @lowest - @highest).abs() }
+
+// The pitch nearest to `target` that's in range and is one of these tones, if there is one.
+pub fn Singer.nearest(self, tones: [Int], target: Int) -> Int? {
+  claim if result is some(pitch) { @lowest <= pitch <= @highest }
+
+  var found: Int? = none
+  for pitch in @lowest..=@highest {
+    invariant if found is some(kept) { @lowest <= kept <= @highest }
+
+    if not tones.has(tone_of(pitch)) { continue }
+    if found is some(kept) and (kept - target).abs() <= (pitch - target).abs() { continue }
+    found = pitch
+  }
+
+  found
+}

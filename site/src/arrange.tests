@@ -1,0 +1,71 @@
+import ./helpers { notes_of, singer }
+import ./music { Chord, Ticks }
+import ./singers { Caroler }
+
+fn leads(sheet: Sheet) -> List<Int?> { List.filled_by(sheet.notes.size, at => sheet.lead(at)) }
+
+test "one singer keeps the melody if they can, and the others fill in the chord" {
+  choir = [singer(:bram, 43, 55), singer(:tom, 52, 65), singer(:nell, 64, 77)]
+  sheet = arrange(notes_of([67, 67]), choir)
+  expect leads(sheet) == [2, 2]
+  expect [0, 1, 2].map(voice => sheet.pitch(voice, 0)) == [48, 52, 67]
+  expect sheet.full_chords() == 2
+}
+
+test "a singer saves their breath for the note that only they can reach" {
+  choir = [singer(:tom, 55, 64, breath: 1), singer(:nell, 60, 72, breath: 2)]
+  expect arrange(notes_of([62, 62, 72, 72]), choir).lost() == 0
+}
+
+test "a singer leaves the harmony, to have breath for the melody" {
+  choir = [singer(:bram, 43, 55, breath: 2), singer(:nell, 64, 77)]
+  sheet = arrange(notes_of([67, 67, 48, 48]), choir)
+  expect sheet.parts[0] == [:harmony(48), :rest, :melody, :melody]
+}
+
+test "nobody sings harmony under a note that's lost" {
+  sheet = arrange(notes_of([50, 80]), [singer(:bram, 43, 55), singer(:otto, 45, 57)])
+  expect sheet.parts.map(line => line[1]) == [:rest, :rest]
+  expect sheet.lost() == 1 and sheet.full_chords() == 0
+}
+
+test "a soloist who runs out of breath drops one note to breathe" {
+  expect arrange(notes_of([60, 60, 60, 60, 60]), [singer(:maud, 60, 72, breath: 2)]).lost() == 1
+}
+
+test "with no singers every note is lost" { expect arrange(notes_of([60, 62]), []).lost() == 2 }
+
+// Tries every way to share the notes out. `last` has just sung for `spent` ticks.
+fn fewest_lost(notes: [Note], singers: [Singer], last: Int? = none, spent: Int = 0) -> Int {
+  note = notes.first() else return 0
+  var fewest = 1 + fewest_lost(notes[1..], singers)
+  for voice, it in singers {
+    ticks = note.ticks + if last == voice { spent } else { 0 }
+    if it.lowest <= note.pitch <= it.highest and ticks <= it.breath * 2 {
+      fewest = min(fewest, fewest_lost(notes[1..], singers, voice, ticks))
+    }
+  }
+
+  fewest
+}
+
+// These are few, so that ranges overlap and breath runs out.
+type Step = Int where 0 <= it <= 4
+type Breath = Int where 1 <= it <= 5
+
+test "no other way of sharing the melody loses fewer notes" (
+  tune: List<(Step, Ticks)>,
+  voices: List<(Step, Step, Breath)>,
+) {
+  notes = tune[..min(tune.size, 7)].map(((pitch, ticks)) => Note {
+    start: 0,
+    ticks,
+    pitch,
+    chord: Chord { root: 0 },
+  })
+
+  singers = voices[..min(voices.size, 3)].map(
+    ((a, b, breath)) => singer(:tom, min(a, b), max(a, b), breath)
+  )
+  expect arrange(notes, singers).lost() == fewest_lost(notes, singers)
+}
