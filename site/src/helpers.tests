@@ -1,4 +1,5 @@
-import ./music { Chord, Note }
+import ./carol { Carol }
+import ./music { Chord, Note, Phrase, Verse }
 import ./singers { Caroler, Singer }
 
 // A phrase of one-beat notes over a chord of C major.
@@ -13,4 +14,19 @@ pub fn notes_of(pitches: [Int]) -> List<Note> {
 
 pub fn singer(who: Caroler, lowest: Int, highest: Int, breath: Int = 16) -> Singer {
   Singer { who, lowest, highest, breath }
+}
+
+// The first six verses ask for nothing. Only Bram can sing the seventh,
+// and only Nell has both the range and the breath for the eighth.
+pub fn small_carol() -> Carol {
+  var singers = Caroler.all.map(who => singer(who, 55, 60))
+  singers[Int(Caroler.bram)] = singer(:bram, 43, 52)
+  singers[Int(Caroler.nell)] = singer(:nell, 64, 76, breath: 3)
+  singers[Int(Caroler.pip)] = singer(:pip, 64, 76, breath: 2)
+  verses = List.filled(6, verse_of([])) + [verse_of([48, 48]), verse_of([67, 72, 67])]
+  Carol { number: 1, title: "A Small Carol", mode: :major, singers, verses }
+}
+
+fn verse_of(pitches: [Int]) -> Verse {
+  Verse { tonic: 60, phrases: [Phrase { notes: notes_of(pitches) }] }
 }
