@@ -15,7 +15,7 @@ pub fn plan(notes: [Note], singers: [Singer]) -> List<Int?> {
   var endings = List.filled(notes.size + 1, List<Plan>())
   endings[notes.size].push(Plan {})
   for at in reverse 0..notes.size {
-    var plans: List<Plan> = [after_silence(best(endings[at + 1]))]
+    var plans = List<Plan>()
     for voice, singer in singers {
       for end in at + 1..=at + longest_stretch(notes[at..], singer) {
         rest = best(endings[end], resting: voice)
@@ -23,6 +23,8 @@ pub fn plan(notes: [Note], singers: [Singer]) -> List<Int?> {
       }
     }
 
+    // Silence comes last so that, in a tie, a singer goes on until their breath runs out.
+    plans.push(after_silence(best(endings[at + 1])))
     endings[at] = plans
   }
 

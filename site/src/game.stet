@@ -1,0 +1,105 @@
+// The game that's being played, and the clock that moves it on.
+import router
+import ./carol { Carol, Number, compose, highest_number }
+import ./music { ticks_per_beat }
+import ./rendition { Step, render }
+import ./singers { Caroler }
+import ./walk { Stage, Walk }
+
+pub type Motion = waiting | walking | paused
+
+pub var song = compose(linked_number() else random_number())
+pub var walk = Walk()
+pub var motion = Motion.waiting
+var is_offbeat = false
+
+// A press or a hurry cuts a beat short, and changing this starts the next one at once.
+var interruptions = 0
+
+pub live is_walking = @motion == :walking and @walk.stage != :finished
+pub live is_at_door = @is_walking and @walk.stage == :doorstep
+pub live beat_length = Duration.from_ms(beat_ms(@walk.stage))
+
+// These two are apart from the walk so that the verses aren't arranged again on every beat.
+live indoors = @walk.indoors
+live verse_number = @walk.verse
+
+// Each verse so far, and the one in progress, as it's sung.
+pub live renditions = List.filled_by(@verse_number + 1, verse => {
+  render(
+    @song.verses[verse],
+    @song.choir(Caroler.all.filter(who => not @indoors[..verse].has(who))),
+  )
+})
+
+pub live steps = @renditions[@verse_number]
+
+// How far into its verse the song is, or none between verses.
+pub live tick: Int? = if @walk.stage == :singing and @motion != :waiting {
+  @walk.beat * ticks_per_beat + if @is_offbeat { 1 } else { 0 }
+} else {
+  none
+}
+
+pub live sounding: Step? = if @tick is some(now) {
+  @steps.first_where(step => step.note.sounds_at(now))
+} else {
+  none
+}
+
+// The choir slows down at a door, which leaves time to choose.
+table beat_ms(stage: Stage) -> Int {
+  :doorstep => 800
+  else      => 540
+}
+
+fn linked_number() -> Number? { Number.of(try (try router.query("carol")).to_int()) }
+
+fn random_number() -> Number { 1 + Random.below(highest_number) }
+
+pub fn walk_on() { @motion = :walking }
+
+pub fn pause() {
+  if @is_walking { @motion = :paused }
+}
+
+pub fn send_holder_in() {
+  if not @is_at_door { return }
+  @walk.press()
+  @interruptions += 1
+}
+
+// Skips the rest of the verse. It counts just as if it had been sung.
+pub fn hurry() {
+  if not @is_walking or @walk.stage != :singing { return }
+  while @walk.stage == :singing { @walk.advance() }
+  @interruptions += 1
+}
+
+task keep_time {
+  run while @motion == :walking
+  restart on @interruptions
+
+  // Each wait is until a deadline, so that timers that run late don't drag the tempo.
+  var due = Clock.monotonic()
+  while @walk.stage != :finished {
+    // After a stall, the next holder still gets a whole beat.
+    if Clock.monotonic() - due > 100ms { due = Clock.monotonic() }
+    half_beat = @beat_length / 2
+    for is_second_half in [false, true] {
+      @is_offbeat = is_second_half
+      due += half_beat
+      await sleep(due - Clock.monotonic())
+    }
+
+    @walk.advance()
+  }
+}
+
+// Nobody should be sent home while the player is looking at another tab.
+task pause_when_hidden {
+  loop {
+    await Window.wait_for(["visibilitychange"])
+    if not Window.is_visible() { pause() }
+  }
+}

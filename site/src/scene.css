@@ -1,0 +1,15 @@
+.scene { display: block; width: 100%; height: clamp(15rem, 28.33vw, 21.5rem); background: #1a2550; }
+
+.caroler { transition: translate 1s ease-in-out; }
+.caroler.leaving { opacity: 0; transition: translate 1.3s ease-in-out, opacity 0.5s 1.3s; }
+.shadow { fill: #26306640; }
+.name { fill: #1c2450; font: 600 14px var(--font-sans); text-anchor: middle; }
+.tag { fill: none; }
+.holder .tag { fill: #1c2450; }
+.holder .name { fill: var(--lamp); }
+.leaving .name { fill: none; }
+.lantern, .pool { transition: translate 130ms ease-out; }
+
+@media (prefers-reduced-motion: reduce) {
+  .caroler, .lantern, .pool { transition: none; }
+}

@@ -1,0 +1,79 @@
+// The picture of the walk. The choir stays near the middle, and the lane slides past behind it.
+import ./figures { Figure, Lantern, Voice }
+import ./game
+import ./singers { Caroler }
+
+const ground = 298
+const door_x = 812
+const spacing = 52
+
+// Where someone stands, by their place in the line.
+fn place_x(place: Int) -> Int {
+  count = game.walk.outside.size
+  door_x - 86 - (8 - count) * 8 - (count - 1 - place) * spacing
+}
+
+fn voice_of(who: Caroler) -> Voice {
+  if not game.is_walking { return :silent }
+  if game.walk.stage == :doorstep and game.walk.holder() == who { return :harmony }
+  step = game.sounding else return :silent
+  sung = step.voices.first_where(it => it.singer.who == who) else return :silent
+  if sung.is_melody { :melody } else { :harmony }
+}
+
+pub view Scene() {
+  <svg
+    class="scene"
+    viewBox="0 0 1200 340"
+    preserveAspectRatio="xMidYMax slice"
+    role="img"
+    aria-label="A snowy lane, with {game.walk.outside.size.with_noun("caroler", "carolers")}"
+    style.--beat="{game.beat_length.ms()}ms"
+  >
+    <defs>
+      <radialGradient id="glow">
+        <stop offset="0" stop-color="#ffdf8e" stop-opacity="0.75"/>
+        <stop offset="0.25" stop-color="#ffc65c" stop-opacity="0.26"/>
+        <stop offset="1" stop-color="#ffb347" stop-opacity="0"/>
+      </radialGradient>
+    </defs>
+    <Choir/>
+  </svg>
+}
+
+view Choir() {
+  live walk = game.walk
+  live lantern_x = place_x(@walk.lantern)
+
+  <ellipse
+    class="pool"
+    cy={ground + 2}
+    rx="70"
+    ry="17"
+    fill="url(#glow)"
+    style.translate="{@lantern_x}px"
+  />
+  for who in Caroler.all {
+    place = @walk.outside.find(who)
+    if place is none and not (@walk.stage == :goodnight and @walk.indoors.last() == who) {
+      continue
+    }
+    <g
+      class="caroler"
+      class.holder={@walk.holder() == who}
+      class.leaving={place is none}
+      style.translate="{if place is some(at) { place_x(at) } else { door_x }}px {if place is none { ground - 26 } else { ground }}px"
+    >
+      <ellipse class="shadow" rx="21" ry="4"/>
+      <Figure
+        who={who}
+        voice={voice_of(who)}
+        is_stepping={game.is_walking and (@walk.stage == :singing or place is none)}
+      />
+      <rect class="tag" x="-24" y="10" width="48" height="21" rx="10.5"/>
+      <text class="name" y="25">{who.title}</text>
+    </g>
+  }
+
+  <g class="lantern" style.translate="{@lantern_x + 17}px {ground - 46}px"><Lantern/></g>
+}
