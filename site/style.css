@@ -15,7 +15,7 @@
 
 html, body { background: var(--night); color: var(--ink); }
 
-main { display: grid; grid-template-columns: minmax(0, 1fr); gap: 0.7rem; max-width: 78rem; margin: 0 auto; padding: 0.7rem 1rem 1rem; outline: none; }
+main { display: grid; grid-template-columns: minmax(0, 1fr); gap: 0.7rem; max-width: 78rem; margin: 0 auto; padding: 0.7rem 1rem 1rem; background: none; outline: none; }
 main > header { display: flex; flex-wrap: wrap; align-items: center; justify-content: space-between; gap: 0.3rem 1rem; }
 hgroup { display: flex; flex-wrap: wrap; align-items: baseline; gap: 0 0.9rem; }
 h1 { font-size: 1.6rem; color: var(--lamp); }

@@ -69,3 +69,13 @@ test "hiding the tab pauses the walk" {
   tab.show()
   expect tab.is_visible("Walk on") and tab.count(css(".caroler")) == 8
 }
+
+test "a door opens for the choir, and its window lights once someone is home" {
+  tab = start()
+  expect tab.count(css(".cottage")) == 7 and tab.count(css(".open")) == 0
+  tab.click("Hurry on")
+  expect tab.texts(css(".open .number")) == ["1"] and tab.count(css(".lit")) == 0
+  tab.click("Send Bram in")
+  wait(3s)
+  expect tab.texts(css(".lit .number")) == ["1"] and tab.count(css(".open")) == 0
+}

@@ -70,7 +70,7 @@ view Headwear(hat: Hat) {
 
 // It hangs from the origin.
 pub view Lantern() {
-  <circle r="120" cy="16" fill="url(#glow)"/>
+  <circle r="26" cy="18" fill="url(#glow)"/>
   <g class="swing">
     <path class="wire" d="M -5 8 Q 0 -7 5 8"/>
     <path class="glass" d="M -7 10 h 14 l -1.5 17 h -11 Z"/>

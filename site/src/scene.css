@@ -1,5 +1,6 @@
 .scene { display: block; width: 100%; height: clamp(15rem, 28.33vw, 21.5rem); background: #1a2550; }
 
+.sliding { transition: translate var(--beat) linear; }
 .caroler { transition: translate 1s ease-in-out; }
 .caroler.leaving { opacity: 0; transition: translate 1.3s ease-in-out, opacity 0.5s 1.3s; }
 .shadow { fill: #26306640; }
@@ -11,5 +12,5 @@
 .lantern, .pool { transition: translate 130ms ease-out; }
 
 @media (prefers-reduced-motion: reduce) {
-  .caroler, .lantern, .pool { transition: none; }
+  .sliding, .caroler, .lantern, .pool { transition: none; }
 }

@@ -1,11 +1,25 @@
 // The picture of the walk. The choir stays near the middle, and the lane slides past behind it.
+import ./buildings { Chapel, Cottage }
 import ./figures { Figure, Lantern, Voice }
 import ./game
+import ./landscape { Forest, Ground, Hills, Pine, Sky, Snowfall }
 import ./singers { Caroler }
+import ./walk { verse_beats, verse_count }
 
 const ground = 298
 const door_x = 812
+const doorstep_y = 272
 const spacing = 52
+
+// The distance from one door to the next.
+const stride = 640
+
+// How far the choir will have come by the end of this beat. The lane glides there during the beat.
+live distance = game.walk.verse * stride + match (game.motion, game.walk.stage) {
+  (:waiting, _) => 0
+  (_, :singing) => stride * (game.walk.beat + 1) / verse_beats
+  else => stride
+}
 
 // Where someone stands, by their place in the line.
 fn place_x(place: Int) -> Int {
@@ -37,8 +51,32 @@ pub view Scene() {
         <stop offset="1" stop-color="#ffb347" stop-opacity="0"/>
       </radialGradient>
     </defs>
+    <Sky/>
+    <g class="sliding" style.translate="{-@distance / 10}px"><Hills/></g>
+    <g class="sliding" style.translate="{-@distance / 4}px"><Forest/></g>
+    <Ground/>
+    <g class="sliding" style.translate="{-@distance}px"><Lane/></g>
     <Choir/>
+    <Snowfall/>
   </svg>
+}
+
+view Lane() {
+  <g transform="translate(230 {doorstep_y})"><Chapel/></g>
+  <Pine x={30} y={276} size={1.2}/>
+  <Pine x={door_x + 60} y={274} size={1.5}/>
+  for door in 0..verse_count - 1 {
+    x = door_x + (door + 1) * stride
+    <Pine x={x - 390} y={270} size={0.8 + 0.2 * F64(door % 3)}/>
+    <Pine x={x - 330} y={276} size={1.3 - 0.3 * F64(door % 2)}/>
+    <g transform="translate({x} {doorstep_y})">
+      <Cottage
+        number={door}
+        resident={game.walk.indoors.get(door)}
+        is_open={game.walk.verse == door and game.walk.stage is :doorstep | :goodnight}
+      />
+    </g>
+  }
 }
 
 view Choir() {
@@ -53,6 +91,7 @@ view Choir() {
     fill="url(#glow)"
     style.translate="{@lantern_x}px"
   />
+  <circle class="pool" cy={ground - 50} r="125" fill="url(#glow)" style.translate="{@lantern_x}px"/>
   for who in Caroler.all {
     place = @walk.outside.find(who)
     if place is none and not (@walk.stage == :goodnight and @walk.indoors.last() == who) {
@@ -62,7 +101,7 @@ view Choir() {
       class="caroler"
       class.holder={@walk.holder() == who}
       class.leaving={place is none}
-      style.translate="{if place is some(at) { place_x(at) } else { door_x }}px {if place is none { ground - 26 } else { ground }}px"
+      style.translate="{if place is some(at) { place_x(at) } else { door_x }}px {if place is none { doorstep_y } else { ground }}px"
     >
       <ellipse class="shadow" rx="21" ry="4"/>
       <Figure

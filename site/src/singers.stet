@@ -3,7 +3,7 @@ import ./music { tone_of }
 
 // They're listed from the deepest voice to the highest, which is also the order that they walk in.
 pub table Caroler | title: Str | color: Literal {
-  bram            | "Bram"     | "#7f9cf5"
+  bram            | "Bram"     | "#6f9bff"
   otto            | "Otto"     | "#4fc3e8"
   hugh            | "Hugh"     | "#45c9a5"
   tom             | "Tom"      | "#a3d160"
