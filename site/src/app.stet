@@ -1,3 +1,4 @@
+import ./chart { Chart }
 import ./controls { Controls }
 import ./game
 import ./scene { Scene }
@@ -17,5 +18,6 @@ view Page() {
         <Controls/>
       </div>
     </div>
+    <Chart/>
   </main>
 }

@@ -1,16 +1,7 @@
-import test_tabs { BrowserTab, css, open_tab, wait }
+import test_tabs { css, open_tab, wait }
+import ./playing { holder, outside, start }
 
 with test_tabs
-
-fn start(number: Int = 9) -> BrowserTab {
-  tab = open_tab("/?carol={number}")
-  tab.click("Start singing")
-  tab
-}
-
-fn outside(tab: BrowserTab) -> Text { tab.texts(css(".caroler:not(.leaving) .name")).join(" ") }
-
-fn holder(tab: BrowserTab) -> Text { tab.texts(css(".holder .name")).join(" ") }
 
 test "the lantern waits for the start, and then passes on each beat" {
   tab = open_tab("/")

@@ -1,0 +1,145 @@
+// The singers' ranges and the eight verses, side by side on one scale of pitch.
+import icons { Icon }
+import ./game
+import ./music { pitch_name }
+import ./outlook { forecast }
+import ./rolls { NotesAhead, Roll, SungNotes, row_of, rows }
+import ./singers { Caroler, Singer }
+import ./walk { verse_count }
+
+var pointed_at: Caroler? = none
+
+live outside = game.walk.outside
+live first_ahead = game.walk.verse + 1
+
+// Whose going is being tried out. At a door it's always whoever a press would send in.
+live tried: Caroler? = if game.is_at_door {
+  game.walk.holder()
+} else if @pointed_at is some(who) and @outside.has(who) and @outside.size > 1 {
+  who
+} else if game.walk.stage == :doorstep {
+  game.walk.holder()
+} else {
+  none
+}
+
+// Once someone has gone in, the very next verse is settled, and nobody else can leave before it.
+live settled_verse = game.walk.indoors.size
+
+// For each verse ahead, which of its notes would be lost.
+live forecasts = List.filled_by(verse_count - @first_ahead, ahead => {
+  verse = @first_ahead + ahead
+  forecast(game.song, verse, @outside.filter(who => who != @tried or verse == @settled_verse))
+})
+
+live lost_ahead = @forecasts.sum(losses => losses.count(it => it))
+
+fn summary() -> Text {
+  loss = "at least {@lost_ahead.with_noun("note", "notes")}"
+  match @tried {
+    some(who) if @lost_ahead > 0 => "Without {who.title}, {loss} would be lost."
+    some(who) => "Without {who.title}, each verse ahead is still in reach."
+    none if @forecasts.is_empty() => "There are no more doors."
+    none if @lost_ahead > 0 => "From here, {loss} will be lost."
+    none => "Each verse ahead is in reach. Point at a singer to try it without them."
+  }
+}
+
+pub view Chart() {
+  <div class="chart">
+    <section class="voices" aria-label="The voices">
+      <h2>"The voices" <small>"range, and beats of breath"</small></h2>
+      <div class="ranges">
+        for singer in game.song.singers key singer.who { <Range singer={singer}/> }
+      </div>
+    </section>
+    <section class="verses" aria-label="The verses">
+      <h2>
+        "The verses" <small class="summary" class.warning={@lost_ahead > 0}>{summary()}</small>
+      </h2>
+      <ol>
+        for verse in 0..verse_count { <VerseCard number={verse}/> }
+      </ol>
+    </section>
+  </div>
+}
+
+view Range(singer: Singer) {
+  live who = singer.who
+  live is_home = not @outside.has(@who)
+  live span = "{pitch_name(singer.lowest)} to {pitch_name(singer.highest)}"
+
+  <button
+    class="plain range"
+    class.tried={@tried == @who}
+    style.--voice={@who.color}
+    disabled={@is_home}
+    aria-label="{@who.title}, {@span}, {singer.breath} beats of breath"
+    on.pointerenter={@pointed_at = @who}
+    on.focus={@pointed_at = @who}
+    on.click={@pointed_at = @who}
+    on.pointerleave={@pointed_at = none}
+    on.blur={@pointed_at = none}
+  >
+    <span class="title">{@who.title}</span>
+    <span class="track">
+      <span
+        class="span"
+        style.top="{F64(row_of(singer.highest)) * 100.0 / F64(rows)}%"
+        style.height="{F64(singer.highest - singer.lowest + 1) * 100.0 / F64(rows)}%"
+      >
+        <span>{pitch_name(singer.highest)}</span>
+        <span>{pitch_name(singer.lowest)}</span>
+      </span>
+    </span>
+    <span class="foot">
+      if @is_home { <Icon name={icons.house}/> } else { <Icon name={icons.wind}/>"{singer.breath}" }
+    </span>
+  </button>
+}
+
+view VerseCard(number: Int) {
+  live verse = game.song.verses[number]
+  live is_current = number == game.walk.verse and game.walk.stage == :singing
+  live losses = if number < @first_ahead {
+    game.renditions[number].map(step => step.lead() is none)
+  } else {
+    @forecasts[number - @first_ahead]
+  }
+
+  live lost = @losses.count(it => it)
+
+  <li
+    class="verse"
+    class.current={@is_current}
+    class.past={number < @first_ahead and not @is_current}
+  >
+    <span class="title">
+      if number == verse_count - 1 { "Solo" } else { "{verse_count - number} voices" }
+    </span>
+    <Roll verse={@verse} band={@tried.map(who => game.song.singer(who))}>
+      if number < @first_ahead {
+        <SungNotes
+          steps={game.renditions[number]}
+          tick={if @is_current { game.tick } else { none }}
+        />
+      } else {
+        <NotesAhead verse={@verse} losses={@losses}/>
+      }
+    </Roll>
+    <span class="foot">
+      <span class="phrase" title="Beats in the longest phrase">
+        <Icon name={icons.wind}/>"{@verse.longest_phrase()}"
+      </span>
+      <span class="fate" class.warning={@lost > 0}>
+        if @lost > 0 {
+          "{@lost} lost"
+        } else if number < @first_ahead {
+          "whole"
+        } else {
+          "in reach"
+        }
+      </span>
+    </span>
+  </li>
+}

@@ -1,0 +1,77 @@
+import test_tabs { BrowserTab, css, open_tab, wait }
+import ./playing { send_in, start }
+
+with test_tabs
+
+fn fates(tab: BrowserTab) -> Text { tab.texts(css(".fate")).join(", ") }
+
+fn advice(tab: BrowserTab) -> Text { tab.texts(css(".summary")).join("") }
+
+fn place(tab: BrowserTab, selector: Str) -> List<Text> {
+  ["x", "y", "height"].map(name => tab.attribute(css(selector), name) else "")
+}
+
+test "the chart gives each singer's range and breath, and each verse's longest phrase" {
+  tab = open_tab("/?carol=9")
+  expect tab.texts(css(".range .foot")).join(" ") == "3 10 7 12 9 8 6 4"
+  expect tab.texts(css(".range:first-child .span span")) == ["F3", "A♭2"]
+  expect tab.texts(css(".phrase")).join(" ") == "8 12 12 8 8 12 8 12"
+  expect tab.texts(css(".verse .title"))[6..] == ["2 voices", "Solo"]
+}
+
+test "a singer's bar lines up with their band across the verses" {
+  tab = open_tab("/?carol=9")
+  tab.resize(1280, 800)
+  tab.hover(css(".range:nth-child(4)"))
+  expect place(tab, ".verse:last-child .band") == ["", "16", "14"]
+  bar = tab.bounding_box(css(".tried .span"))
+  band = tab.bounding_box(css(".verse:last-child .band"))
+  expect (bar.y - band.y).abs() < 1.0 and (bar.height - band.height).abs() < 1.0
+}
+
+test "pointing at a singer shows what would be lost without them" {
+  tab = open_tab("/?carol=9")
+  tab.hover("Tom, G3 to A♭4, 12 beats of breath")
+  expect advice(tab) == "Without Tom, at least 4 notes would be lost."
+  expect fates(tab) == "whole, in reach, in reach, in reach, in reach, in reach, in reach, 4 lost"
+
+  tab.hover("Bram, A♭2 to F3, 3 beats of breath")
+  expect advice(tab) == "Without Bram, at least 1 note would be lost."
+  expect place(tab, ".verse:nth-child(5) .lost") == ["44", "40", "1"]
+
+  tab.hover(css("h1"))
+  expect tab.count(css(".roll .lost")) == 0 and tab.count(css(".band")) == 0
+}
+
+test "a tap tries a singer out too" {
+  tab = open_tab("/?carol=9")
+  tab.tap(css(".range:nth-child(8)"))
+  expect advice(tab) == "Without Pip, at least 1 note would be lost."
+}
+
+test "at a door the chart follows the lantern, wherever the pointer is" {
+  tab = start()
+  tab.click("Hurry on")
+  tab.hover(css(".range:nth-child(4)"))
+  expect advice(tab) == "Without Bram, at least 1 note would be lost."
+  wait(1.7s)
+  expect advice(tab) == "Without Hugh, each verse ahead is still in reach."
+}
+
+test "while the choir says goodnight, nobody else can leave before the next verse" {
+  tab = start()
+  tab.click("Hurry on")
+  wait(1.7s)
+  tab.click("Send Hugh in")
+  tab.hover(css(".range:nth-child(8)"))
+  expect tab.texts(css(".fate"))[1] == "in reach"
+  expect tab.is_disabled(css(".range:nth-child(3)"))
+}
+
+test "a verse that's been sung keeps its lost notes, whoever leaves later" {
+  tab = start()
+  send_in(tab, ["Pip", "Nell"])
+  expect tab.texts(css(".fate"))[..2] == ["whole", "1 lost"]
+  expect place(tab, ".verse:nth-child(2) .lost") == ["32", "5", "1"]
+  expect tab.count(css(".verse:nth-child(2) .melody")) == 27
+}

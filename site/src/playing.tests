@@ -1,0 +1,29 @@
+// Helpers for the page tests, which play carol 9. Their answers were worked out by hand from this:
+//
+//   Bram 44-53, breath 3     Tom  55-68, breath 12     Nell 64-78, breath 6
+//   Otto 46-59, breath 10    Maud 57-66, breath 9      Pip  68-80, breath 4
+//   Hugh 50-60, breath 7     Edie 62-72, breath 8
+//
+// The second verse climbs once to 79, and the fifth drops once to 44. The solo lies from 55 to 65,
+// with three notes under 57 and a last phrase of twelve beats.
+import test_tabs { BrowserTab, becomes_true, css, open_tab, wait }
+
+pub fn start() -> BrowserTab {
+  tab = open_tab("/?carol=9")
+  tab.click("Start singing")
+  tab
+}
+
+pub fn outside(tab: BrowserTab) -> Text { tab.texts(css(".caroler:not(.leaving) .name")).join(" ") }
+
+pub fn holder(tab: BrowserTab) -> Text { tab.texts(css(".holder .name")).join(" ") }
+
+// Sends these in at the next doors, and returns just after the following verse has begun.
+pub fn send_in(tab: BrowserTab, names: [Str]) {
+  for name in names {
+    tab.click("Hurry on")
+    expect becomes_true(13s, () => holder(tab) == name)
+    tab.click("Send {name} in")
+    wait(540ms * 4 + 50ms)
+  }
+}
