@@ -22,10 +22,10 @@ h1 { font-size: 1.6rem; color: var(--lamp); }
 hgroup p { margin: 0; color: var(--faint); font: italic 1.05rem var(--font-heading); }
 
 .stage { overflow: hidden; border: 1px solid var(--edge); border-radius: 1rem; background: var(--panel); }
-.stand { display: grid; grid-template-columns: minmax(0, 1fr) 16rem; align-items: center; gap: 0.5rem 2rem; padding: 0.7rem 1.25rem 0.4rem; }
+.apron { display: grid; grid-template-columns: minmax(0, 1fr) 16rem; align-items: center; gap: 0.5rem 2rem; padding: 0.7rem 1.25rem 0.4rem; }
 
 @media (max-width: 46rem) {
   main { gap: 0.5rem; padding: 0.5rem; }
   h1 { font-size: 1.3rem; }
-  .stand { grid-template-columns: minmax(0, 1fr); padding-inline: 0.75rem; }
+  .apron { grid-template-columns: minmax(0, 1fr); padding-inline: 0.75rem; }
 }

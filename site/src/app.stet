@@ -2,6 +2,7 @@ import ./chart { Chart }
 import ./controls { Controls }
 import ./game
 import ./scene { Scene }
+import ./stand { Stand }
 
 view Page() {
   <main class="dark">
@@ -13,8 +14,8 @@ view Page() {
     </header>
     <div class="stage">
       <Scene/>
-      <div class="stand">
-        <div></div>
+      <div class="apron">
+        <Stand/>
         <Controls/>
       </div>
     </div>

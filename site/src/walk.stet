@@ -54,6 +54,13 @@ pub fn Walk.new() -> Walk {
 
 pub fn Walk.holder(self) -> Caroler { @outside[@lantern] }
 
+// At a doorstep, who will have the lantern on the last beat.
+pub fn Walk.last_holder(self) -> Caroler {
+  require @stage == :doorstep
+
+  @outside[(@lantern + doorstep_beats - 1 - @beat) % @outside.size]
+}
+
 // At a doorstep, this sends the lantern holder indoors. Anywhere else it does nothing.
 pub fn Walk.press(edit self) {
   claim if old @stage == :doorstep {

@@ -37,3 +37,14 @@ test "however the presses fall, the walk ends with seven indoors" (presses: List
   expect walk.stage == :finished and Set.of(walk.indoors).size == 7
   expect not walk.indoors.has(walk.holder())
 }
+
+test "the last holder is foretold rightly on every beat of every door" {
+  var walk = Walk(), foretold = Set<(Int, Caroler)>()
+  while walk.stage != :finished {
+    if walk.stage == :doorstep { foretold.add((walk.verse, walk.last_holder())) }
+    walk.advance()
+  }
+
+  expect foretold.size == 7
+  for door, who in walk.indoors { expect foretold.has((door, who)) }
+}

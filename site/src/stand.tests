@@ -1,0 +1,31 @@
+import test_tabs { css, wait }
+import ./playing { send_in, start }
+
+with test_tabs
+
+test "the words light up as they're sung" {
+  tab = start()
+  expect tab.texts(css(".words p"))[..2]
+    == ["Eight of us and one small flame,", "Turning home the way we came."]
+  wait(540ms * 2 + 50ms)
+  expect tab.texts(css(".sung")) == ["Eight", "of", "us"]
+}
+
+test "a syllable that nobody can sing is struck out" {
+  tab = start()
+  expect tab.count(css("del")) == 0
+  send_in(tab, ["Pip"])
+  expect tab.texts(css("del")) == ["Boots"]
+}
+
+test "a door says who'll go if nobody presses, and they do" {
+  tab = start()
+  send_in(tab, ["Hugh"])
+  tab.click("Hurry on")
+  expect tab.is_visible("Door 2 of 7. Who goes in?")
+
+  // Tom took the lantern from Hugh, and it passes 4 + 32 + 15 times round a ring of seven.
+  expect tab.is_visible("Press when they have the lantern. If you don’t, it’ll be Edie.")
+  wait(13s)
+  expect tab.is_visible("Goodnight, Edie.") and tab.is_visible("That leaves 6 voices.")
+}
