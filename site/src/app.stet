@@ -2,7 +2,10 @@ import ./chart { Chart }
 import ./controls { Controls }
 import ./game
 import ./scene { Scene }
+import ./speaker { Speaker, WebSpeaker }
 import ./stand { Stand }
+
+with Speaker = WebSpeaker {}
 
 view Page() {
   <main class="dark">

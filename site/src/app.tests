@@ -1,6 +1,7 @@
 import test_tabs { css, open_tab, wait }
 import ./playing { holder, outside, start }
 
+// These keep the real speaker, so they also find any call that Web Audio refuses.
 with test_tabs
 
 test "the lantern waits for the start, and then passes on each beat" {

@@ -1,7 +1,8 @@
 import test_tabs { BrowserTab, css, open_tab, wait }
-import ./playing { send_in, start }
+import ./playing { QuietSpeaker, send_in, start }
+import ./speaker { Speaker }
 
-with test_tabs
+with test_tabs, Speaker = QuietSpeaker {}
 
 fn fates(tab: BrowserTab) -> Text { tab.texts(css(".fate")).join(", ") }
 

@@ -1,9 +1,11 @@
 // The game that's being played, and the clock that moves it on.
 import router
 import ./carol { Carol, Number, compose, highest_number }
+import ./cues
 import ./music { ticks_per_beat }
 import ./rendition { Step, render }
 import ./singers { Caroler }
+import ./speaker { Speaker }
 import ./walk { Stage, Walk }
 
 pub type Motion = waiting | walking | paused
@@ -57,10 +59,15 @@ fn linked_number() -> Number? { Number.of(try (try router.query("carol")).to_int
 
 fn random_number() -> Number { 1 + Random.below(highest_number) }
 
-pub fn walk_on() { @motion = :walking }
+pub fn walk_on() {
+  Speaker.wake()
+  @motion = :walking
+}
 
 pub fn pause() {
-  if @is_walking { @motion = :paused }
+  if not @is_walking { return }
+  Speaker.hush()
+  @motion = :paused
 }
 
 pub fn send_holder_in() {
@@ -72,6 +79,7 @@ pub fn send_holder_in() {
 // Skips the rest of the verse. It counts just as if it had been sung.
 pub fn hurry() {
   if not @is_walking or @walk.stage != :singing { return }
+  Speaker.hush()
   while @walk.stage == :singing { @walk.advance() }
   @interruptions += 1
 }
@@ -82,7 +90,10 @@ task keep_time {
 
   // Each wait is until a deadline, so that timers that run late don't drag the tempo.
   var due = Clock.monotonic()
-  while @walk.stage != :finished {
+  loop {
+    Speaker.play(cues.on_beat(@song, @walk, @steps), @beat_length)
+    if @walk.stage == :finished { return }
+
     // After a stall, the next holder still gets a whole beat.
     if Clock.monotonic() - due > 100ms { due = Clock.monotonic() }
     half_beat = @beat_length / 2

@@ -7,6 +7,17 @@
 // The second verse climbs once to 79, and the fifth drops once to 44. The solo lies from 55 to 65,
 // with three notes under 57 and a last phrase of twelve beats.
 import test_tabs { BrowserTab, becomes_true, css, open_tab, wait }
+import ./cues { Cue }
+import ./speaker { Speaker }
+
+// With this in place of Web Audio, a test doesn't need Chromium.
+pub data QuietSpeaker {}
+
+pub QuietSpeaker is Speaker {
+  fn wake(self) {}
+  fn play(self, _cues: [Cue], _beat: Duration) {}
+  fn hush(self) {}
+}
 
 pub fn start() -> BrowserTab {
   tab = open_tab("/?carol=9")

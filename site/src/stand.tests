@@ -1,7 +1,8 @@
 import test_tabs { css, wait }
-import ./playing { send_in, start }
+import ./playing { QuietSpeaker, send_in, start }
+import ./speaker { Speaker }
 
-with test_tabs
+with test_tabs, Speaker = QuietSpeaker {}
 
 test "the words light up as they're sung" {
   tab = start()

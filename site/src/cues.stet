@@ -1,0 +1,74 @@
+// What's to be heard on each beat of the walk.
+import ./carol { Carol }
+import ./music { Chord, octave, ticks_per_beat, tone_of }
+import ./rendition { Step }
+import ./singers { Caroler }
+import ./vowels { Vowel, vowel_in }
+import ./walk { Walk }
+
+pub data Tone { who: Caroler, pitch: Int, vowel: Vowel, beats: F64, is_lead: Bool }
+
+pub type Sound = voice(Tone) | bell(pitch: Int) | footstep | knock
+
+// `delay` is in beats, from the start of this one.
+pub data Cue { sound: Sound, delay: F64 = 0.0 }
+
+// The last note of a phrase is cut short by this many beats, so that the breath can be heard.
+const breath_gap = 0.45
+
+const lowest_bell = 67
+
+pub fn on_beat(song: Carol, walk: Walk, steps: [Step]) -> List<Cue> {
+  tonic = song.verses[walk.verse].tonic
+  home = Chord { root: tonic, is_minor: song.mode == :minor }
+  match walk.stage {
+    :singing => [Cue { sound: :footstep }] + voices(steps, walk.beat)
+    :doorstep => at_door(song, walk, home)
+
+    // The bells spell out the next verse's dominant, which leads the ear into its key.
+    :goodnight => [bell(Chord { root: song.verses[walk.verse + 1].tonic + 7 }, 3 - walk.beat)]
+    :finished => List.filled_by(5, at => Cue { ..bell(home, at), delay: F64(at) / 2.0 })
+  }
+}
+
+fn voices(steps: [Step], beat: Int) -> List<Cue> {
+  var cues = List<Cue>()
+  for step in steps {
+    if step.note.start / ticks_per_beat != beat { continue }
+    beats = in_beats(step.note.ticks) - if step.ends_phrase { breath_gap } else { 0.0 }
+    vowel = vowel_in(step.note.syllable)
+    for sung in step.voices {
+      tone = Tone { who: sung.singer.who, pitch: sung.pitch, vowel, beats, is_lead: sung.is_melody }
+      cues.push(Cue { sound: :voice(tone), delay: in_beats(step.note.start % ticks_per_beat) })
+    }
+  }
+
+  cues
+}
+
+// Each holder hums a note in turn, so that the player can hear whose voice they'd be giving up.
+fn at_door(song: Carol, walk: Walk, home: Chord) -> List<Cue> {
+  chord = if walk.beat / 4 % 2 == 0 { home } else { Chord { ..home, root: home.root + 5 } }
+  var cues = List<Cue>()
+  if walk.beat == 0 {
+    cues.extend([Cue { sound: :knock }, Cue { sound: :knock, delay: 0.25 }])
+  }
+
+  if walk.beat % 4 == 0 { cues.push(bell(chord, 0)) }
+
+  singer = song.singer(walk.holder())
+  if singer.nearest(chord.tones(), (singer.lowest + singer.highest) / 2) is some(pitch) {
+    tone = Tone { who: singer.who, pitch, vowel: :oo, beats: 0.8, is_lead: true }
+    cues.push(Cue { sound: :voice(tone) })
+  }
+
+  cues
+}
+
+// The bell that's this many chord tones above the root.
+fn bell(chord: Chord, rung: Int) -> Cue {
+  root = lowest_bell + tone_of(chord.root - lowest_bell)
+  Cue { sound: :bell(root + tone_of(chord.tones()[rung % 3] - root) + octave * (rung / 3)) }
+}
+
+fn in_beats(ticks: Int) -> F64 { F64(ticks) / F64(ticks_per_beat) }

@@ -1,0 +1,44 @@
+import test_tabs { open_tab, wait }
+import ./cues { Tone }
+import ./playing { QuietSpeaker, send_in, start }
+
+with test_tabs, Speaker = QuietSpeaker {}
+
+// Each note of the lead voice so far, with the beat that it starts on.
+fn lead_notes() -> List<(F64, Tone)> {
+  var notes = List<(F64, Tone)>()
+  for beat, call in Speaker.play.calls {
+    for cue in call.args.cues {
+      if cue.sound is :voice(tone) and tone.is_lead { notes.push((F64(beat) + cue.delay, tone)) }
+    }
+  }
+
+  notes
+}
+
+test "the first line is played as it's written" {
+  _ = start()
+  wait(540ms * 8 - 50ms)
+  expect lead_notes().map(it => it.1.pitch) == [75, 74, 72, 68, 67, 68, 70]
+  expect lead_notes().map(it => it.0) == [0.0, 1.0, 2.0, 3.0, 4.0, 5.5, 6.0]
+  expect lead_notes().map(it => it.1.beats) == [1.0, 1.0, 1.0, 1.0, 1.5, 0.5, 1.55]
+}
+
+test "nothing sounds before the start, or during a pause" {
+  tab = open_tab("/?carol=9")
+  wait(2s)
+  expect Speaker.play.calls.is_empty()
+  tab.click("Start singing")
+  tab.click("Pause")
+  wait(5s)
+  expect Speaker.wake.calls.size == 1 and Speaker.play.calls.size == 1
+  expect Speaker.hush.calls.size == 1
+}
+
+test "the note that only Pip can reach isn't heard once Pip is indoors" {
+  tab = start()
+  send_in(tab, ["Pip"])
+  before = lead_notes().size
+  wait(540ms * 32 - 100ms)
+  expect lead_notes()[before - 1..].map(it => it.1.pitch)[13..16] == [62, 76, 74]
+}
