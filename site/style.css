@@ -13,11 +13,22 @@
   --loss: #ff6b76;
 }
 
+/* It's always night here, so the look's own parts take the same blues. */
+:root, .dark {
+  --background: #0b1026;
+  --card: #141b3a;
+  --popover: #1a2248;
+  --secondary: #2a3363;
+  --muted: #232b57;
+  --accent: #2a3363;
+}
+
 html, body { background: var(--night); color: var(--ink); }
 
 main { display: grid; grid-template-columns: minmax(0, 1fr); gap: 0.7rem; max-width: 78rem; margin: 0 auto; padding: 0.7rem 1rem 1rem; background: none; outline: none; }
 main > header { display: flex; flex-wrap: wrap; align-items: center; justify-content: space-between; gap: 0.3rem 1rem; }
 hgroup { display: flex; flex-wrap: wrap; align-items: baseline; gap: 0 0.9rem; }
+h2 { font-family: var(--font-heading); }
 h1 { font-size: 1.6rem; color: var(--lamp); }
 hgroup p { margin: 0; color: var(--faint); font: italic 1.05rem var(--font-heading); }
 

@@ -1,5 +1,7 @@
+import widgets/toasts
 import ./chart { Chart }
 import ./controls { Controls }
+import ./ending { Ending }
 import ./game
 import ./scene { Scene }
 import ./speaker { Speaker, WebSpeaker }
@@ -16,12 +18,18 @@ view Page() {
       </hgroup>
     </header>
     <div class="stage">
-      <Scene/>
+      // A new key stops the lane from sliding all the way back to the chapel.
+      <Scene key={game.attempt}/>
       <div class="apron">
-        <Stand/>
-        <Controls/>
+        if game.walk.stage == :finished {
+          <Ending/>
+        } else {
+          <Stand/>
+          <Controls/>
+        }
       </div>
     </div>
     <Chart/>
+    <toasts.ToastList/>
   </main>
 }

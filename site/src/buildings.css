@@ -24,3 +24,6 @@
 .resident { animation: arrive 0.5s 1.7s backwards; }
 
 @keyframes arrive { from { opacity: 0; } }
+
+.candle { opacity: 0.12; transition: opacity 0.4s; }
+.candle.lit { opacity: 1; }

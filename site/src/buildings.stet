@@ -1,5 +1,6 @@
 // The buildings along the lane. Each has the middle of its doorstep at the origin.
 import ./figures { Figure }
+import ./landscape { Pine }
 import ./singers { Caroler }
 
 const walls: List<Literal> = [
@@ -70,4 +71,35 @@ pub view Chapel() {
 
   <circle class="hall" cy="-128" r="15"/>
   <path class="beams" d="M 0 -139 v 11 l -7 -5"/>
+}
+
+// The walk ends here. The tree has a candle for each note of the solo, which lights if it was sung.
+pub view GreatTree(candles: [Bool]) {
+  <g transform="translate(0 4)"><Pine x={0} y={0} size={2.4}/></g>
+  for i, is_lit in candles key i {
+    // The candles wind down from the top, in a spiral that widens with the tree.
+    depth = (F64(i + 1) / F64(candles.size)).sqrt()
+    <g
+      class="candle"
+      class.lit={is_lit}
+      style.transition-delay="{i * 70}ms"
+      transform="translate({(F64(i) * 2.4).sin() * depth * 68.0} {depth * 172.0 - 206.0})"
+    >
+      <circle r="20" fill="url(#glow)"/>
+      <circle r="3.6" fill="#fff3cf"/>
+    </g>
+  }
+
+  <g
+    class="candle"
+    class.lit={candles.all(it => it)}
+    style.transition-delay="2s"
+    transform="translate(0 -224)"
+  >
+    <circle r="70" fill="url(#glow)"/>
+    <path
+      class="hall"
+      d="M 0 -17 L 5 -6 L 16 -5 L 8 3 L 10 14 L 0 8 L -10 14 L -8 3 L -16 -5 L -5 -6 Z"
+    />
+  </g>
 }

@@ -33,7 +33,7 @@ ol { display: flex; gap: 0.4rem; margin: 0; padding: 0; list-style: none; }
 .verse { flex: 1 1 0; min-width: 0; margin: 0; transition: flex-grow 0.5s; }
 .verse.current { flex-grow: 2; }
 .verse.current .title { color: var(--lamp); font-weight: 700; }
-.verse.past { opacity: 0.65; }
+.verse.past { opacity: 0.8; }
 .verse .foot { justify-content: space-between; padding-inline: 0.1rem 0.2rem; }
 .phrase { display: flex; align-items: center; gap: 0.15rem; }
 

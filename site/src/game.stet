@@ -13,6 +13,7 @@ pub type Motion = waiting | walking | paused
 pub var song = compose(linked_number() else random_number())
 pub var walk = Walk()
 pub var motion = Motion.waiting
+pub var attempt = 1
 var is_offbeat = false
 
 // A press or a hurry cuts a beat short, and changing this starts the next one at once.
@@ -59,7 +60,23 @@ fn linked_number() -> Number? { Number.of(try (try router.query("carol")).to_int
 
 fn random_number() -> Number { 1 + Random.below(highest_number) }
 
+pub fn start_over() {
+  Speaker.hush()
+  @walk = Walk()
+  @motion = :waiting
+  @attempt += 1
+}
+
+pub fn compose_another() {
+  @song = compose(random_number())
+  name_carol_in_address()
+  start_over()
+}
+
+fn name_carol_in_address() { router.replace("?carol={@song.number}") }
+
 pub fn walk_on() {
+  if @motion == :waiting { name_carol_in_address() }
   Speaker.wake()
   @motion = :walking
 }

@@ -1,4 +1,4 @@
-.scene { display: block; width: 100%; height: clamp(15rem, 28.33vw, 21.5rem); background: #1a2550; }
+.scene { display: block; width: 100%; height: clamp(min(56vw, 15rem), 28.33vw, 21.5rem); background: #1a2550; }
 
 .sliding { transition: translate var(--beat) linear; }
 .caroler { transition: translate 1s ease-in-out; }

@@ -1,5 +1,5 @@
 // The picture of the walk. The choir stays near the middle, and the lane slides past behind it.
-import ./buildings { Chapel, Cottage }
+import ./buildings { Chapel, Cottage, GreatTree }
 import ./figures { Figure, Lantern, Voice }
 import ./game
 import ./landscape { Forest, Ground, Hills, Pine, Sky, Snowfall }
@@ -77,6 +77,12 @@ view Lane() {
       />
     </g>
   }
+
+  <g transform="translate({door_x + verse_count * stride} {doorstep_y})">
+    <GreatTree
+      candles={game.steps.map(step => game.walk.stage == :finished and step.lead() is not none)}
+    />
+  </g>
 }
 
 view Choir() {

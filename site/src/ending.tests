@@ -1,0 +1,93 @@
+import test_tabs { BrowserTab, css, open_tab, wait }
+import ./playing { QuietSpeaker, outside, send_in, start }
+import ./speaker { Speaker }
+
+with test_tabs, Speaker = QuietSpeaker {}
+
+fn finish(order: [Str]) -> BrowserTab {
+  tab = start()
+  send_in(tab, order)
+  tab.click("Hurry on")
+  tab
+}
+
+fn earned(tab: BrowserTab) -> List<Text> { tab.texts(css(".earned strong")) }
+
+test "the best way home earns every star, and lights the whole tree" {
+  tab = finish(["Hugh", "Maud", "Nell", "Pip", "Bram", "Otto", "Edie"])
+  expect tab.is_visible("Tom brings it home. It couldn’t have been sung better.")
+  expect tab.texts(css(".ending .figure"))[..2] == ["28 of 28 notes", "224 of 224 notes"]
+  expect earned(tab).size == 3 and tab.count(css(".candle.lit")) == 29
+  expect tab.count(css("details")) == 0
+}
+
+test "a whole tune with thinner chords earns two stars" {
+  tab = finish(["Edie", "Hugh", "Maud", "Pip", "Bram", "Otto", "Nell"])
+  expect tab.is_visible("Tom brings it home, and not a note was dropped.")
+  expect earned(tab) == ["The solo", "The whole tune"]
+}
+
+test "a note lost on the way leaves only the solo's star" {
+  tab = finish(["Hugh", "Maud", "Nell", "Bram", "Pip", "Otto", "Edie"])
+  expect tab.is_visible("Tom finishes the tune alone.") and earned(tab) == ["The solo"]
+  expect tab.texts(css(".ending .figure"))[..2] == ["28 of 28 notes", "223 of 224 notes"]
+}
+
+test "the wrong soloist earns nothing, and can be shown a better way" {
+  // Edie's lowest note is 62, and only fourteen of the solo's are that high.
+  tab = finish(["Hugh", "Maud", "Nell", "Pip", "Bram", "Otto", "Tom"])
+  expect tab.is_visible("Edie can’t carry the last verse alone.") and earned(tab).is_empty()
+  expect tab.texts(css(".ending .figure"))[..2] == ["14 of 28 notes", "210 of 224 notes"]
+  expect tab.count(css(".candle.lit")) == 14
+  tab.click("Show a best way home")
+  expect tab.is_visible(
+    "Send in Hugh, then Maud, then Nell, then Pip, then Bram, then Otto, then Edie."
+  )
+}
+
+test "the count of full chords is the number that were heard" {
+  tab = start()
+  wait(5m)
+  var heard = Map<(Int, Bool), Set<Int>>()
+  for beat, call in Speaker.play.calls {
+    for cue in call.args.cues {
+      :voice(tone) = cue.sound else continue
+      heard.get_or_insert((beat, cue.delay > 0.0), Set<Int>()).add(tone.pitch % 12)
+    }
+  }
+
+  full = heard.count((_, tones) => tones.size == 3)
+  expect full > 100
+  expect tab.texts(css(".ending .figure"))[2] == "{full} full chords; the best walk has 165"
+}
+
+test "a walk that's left alone comes to an end, and can be walked again" {
+  tab = start()
+  wait(5m)
+  expect tab.count(css(".cottage.lit")) == 7 and tab.count(css(".caroler")) == 1
+  tab.click("Walk it again")
+  expect tab.is_visible("The Holly Bridge Carol, no. 9") and tab.count(css(".lit")) == 0
+  tab.press("enter")
+  send_in(tab, ["Otto"])
+  expect outside(tab) == "Bram Hugh Tom Maud Edie Nell Pip"
+}
+
+test "a link, or a reload, brings back the same carol" {
+  tab = start()
+  wait(5m)
+  tab.click("Copy a link to this one")
+  link = tab.copied() else ""
+  expect link.starts_with("http") and link.ends_with("/?carol=9")
+  tab.click("Another carol")
+  title = tab.texts(css("hgroup p"))
+  expect title != ["The Holly Bridge Carol, no. 9"]
+  tab.reload()
+  expect tab.texts(css("hgroup p")) == title
+}
+
+test "an address that names no carol gets a new one" {
+  tab = open_tab(
+    each("/?carol=0", "/?carol=100000", "/?carol=holly", "/?carol=-99999999999999999999")
+  )
+  expect tab.is_visible("Start singing") and tab.count(css(".verse")) == 8
+}
