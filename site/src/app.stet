@@ -6,6 +6,7 @@ import ./game
 import ./scene { Scene }
 import ./speaker { Speaker, WebSpeaker }
 import ./stand { Stand }
+import ./toolbar { Toolbar }
 
 with Speaker = WebSpeaker {}
 
@@ -16,6 +17,7 @@ view Page() {
         <h1>"One Fewer Caroler"</h1>
         <p>"{game.song.title}, no. {game.song.number}"</p>
       </hgroup>
+      <Toolbar/>
     </header>
     <div class="stage">
       // A new key stops the lane from sliding all the way back to the chapel.

@@ -3,10 +3,11 @@ import router
 import ./carol { Carol, Number, compose, highest_number }
 import ./cues
 import ./music { ticks_per_beat }
+import ./preferences
 import ./rendition { Step, render }
 import ./singers { Caroler }
 import ./speaker { Speaker }
-import ./walk { Stage, Walk }
+import ./walk { Walk }
 
 pub type Motion = waiting | walking | paused
 
@@ -21,7 +22,10 @@ var interruptions = 0
 
 pub live is_walking = @motion == :walking and @walk.stage != :finished
 pub live is_at_door = @is_walking and @walk.stage == :doorstep
-pub live beat_length = Duration.from_ms(beat_ms(@walk.stage))
+
+pub live beat_length = Duration.from_ms(
+  if @walk.stage == :doorstep { preferences.pace.doorstep_ms } else { preferences.pace.walking_ms }
+)
 
 // These two are apart from the walk so that the verses aren't arranged again on every beat.
 live indoors = @walk.indoors
@@ -48,12 +52,6 @@ pub live sounding: Step? = if @tick is some(now) {
   @steps.first_where(step => step.note.sounds_at(now))
 } else {
   none
-}
-
-// The choir slows down at a door, which leaves time to choose.
-table beat_ms(stage: Stage) -> Int {
-  :doorstep => 800
-  else      => 540
 }
 
 fn linked_number() -> Number? { Number.of(try (try router.query("carol")).to_int()) }
@@ -108,7 +106,10 @@ task keep_time {
   // Each wait is until a deadline, so that timers that run late don't drag the tempo.
   var due = Clock.monotonic()
   loop {
-    Speaker.play(cues.on_beat(@song, @walk, @steps), @beat_length)
+    if not preferences.is_muted {
+      Speaker.play(cues.on_beat(@song, @walk, @steps), @beat_length)
+    }
+
     if @walk.stage == :finished { return }
 
     // After a stall, the next holder still gets a whole beat.
@@ -122,6 +123,12 @@ task keep_time {
 
     @walk.advance()
   }
+}
+
+task hush_when_muted {
+  run while preferences.is_muted
+
+  Speaker.hush()
 }
 
 // Nobody should be sent home while the player is looking at another tab.

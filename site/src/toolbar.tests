@@ -1,0 +1,45 @@
+import test_tabs { css, open_tab, wait }
+import ./playing { QuietSpeaker, holder, outside, send_in, start }
+import ./speaker { Speaker }
+
+with test_tabs, Speaker = QuietSpeaker {}
+
+test "an amble leaves longer at the door, and is remembered" {
+  tab = open_tab("/?carol=9")
+  tab.click("Amble")
+  tab.reload()
+  tab.click("Start singing")
+  tab.click("Hurry on")
+  wait(1.2s)
+  expect holder(tab) == "Bram"
+  wait(200ms)
+  expect holder(tab) == "Otto"
+}
+
+test "muting cuts the sound off, but the walk goes on" {
+  tab = start()
+  tab.click("Mute")
+  wait(1.2s)
+  expect Speaker.hush.calls.size == 1 and Speaker.play.calls.size == 1 and holder(tab) == "Hugh"
+  tab.click("Mute")
+  wait(540ms)
+  expect Speaker.play.calls.size == 2
+}
+
+test "muting works even if it can't be saved" {
+  tab = start()
+  tab.set_storage_full(true)
+  tab.click("Mute")
+  wait(2s)
+  expect Speaker.play.calls.size == 1
+}
+
+test "starting over at a door brings everyone back, and stops the clock" {
+  tab = start()
+  send_in(tab, ["Tom"])
+  tab.click("Hurry on")
+  tab.click(each("Start over", "New carol"))
+  wait(1m)
+  expect outside(tab) == "Bram Otto Hugh Tom Maud Edie Nell Pip" and holder(tab) == "Bram"
+  expect tab.is_visible("Start singing") and tab.count(css(".roll .lost")) == 0
+}
