@@ -14,7 +14,7 @@
 }
 
 /* It's always night here, so the look's own parts take the same blues. */
-:root, .dark {
+main.dark {
   --background: #0b1026;
   --card: #141b3a;
   --popover: #1a2248;

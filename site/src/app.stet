@@ -3,6 +3,7 @@ import ./chart { Chart }
 import ./controls { Controls }
 import ./ending { Ending }
 import ./game
+import ./keys
 import ./scene { Scene }
 import ./speaker { Speaker, WebSpeaker }
 import ./stand { Stand }
@@ -11,7 +12,7 @@ import ./toolbar { Toolbar }
 with Speaker = WebSpeaker {}
 
 view Page() {
-  <main class="dark">
+  <main class="dark" on.keydown={keys.handle(event)}>
     <header>
       <hgroup>
         <h1>"One Fewer Caroler"</h1>

@@ -3,10 +3,6 @@ import icons { Icon }
 import ./game
 import ./walk { doorstep_beats, verse_beats, verse_count }
 
-pub fn press() {
-  if game.is_walking { game.send_holder_in() } else { game.walk_on() }
-}
-
 fn label() -> Text {
   walk = game.walk
   match (game.motion, walk.stage) {
@@ -32,9 +28,9 @@ pub view Controls() {
       class.at-door={game.is_at_door}
       style.--holder={game.walk.holder().color}
       aria-disabled={@is_idle}
-      autofocus
+      autofocus={not game.is_walking}
       on.pointerdown={if event.button == 0 { game.send_holder_in() }}
-      on.click={press()}
+      on.click={game.press()}
     >
       {label()}
       <span class="fuse" style.width="{@beats_left * 100 / doorstep_beats}%"></span>

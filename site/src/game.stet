@@ -85,6 +85,11 @@ pub fn pause() {
   @motion = :paused
 }
 
+// The big button's job.
+pub fn press() {
+  if @is_walking { send_holder_in() } else { walk_on() }
+}
+
 pub fn send_holder_in() {
   if not @is_at_door { return }
   @walk.press()

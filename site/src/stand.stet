@@ -20,7 +20,7 @@ pub view Stand() {
         (_, :doorstep) => {
           <h2>"Door {@walk.verse + 1} of {verse_count - 1}. Who goes in?"</h2>
           <p>
-            "Press when they have the lantern. If you don’t, it’ll be {@walk.last_holder().title}."
+            "Press the button, or Space, when they have the lantern. If you don’t, it’ll be {@walk.last_holder().title}."
           </p>
         }
         (_, :goodnight) => {

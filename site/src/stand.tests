@@ -26,7 +26,9 @@ test "a door says who'll go if nobody presses, and they do" {
   expect tab.is_visible("Door 2 of 7. Who goes in?")
 
   // Tom took the lantern from Hugh, and it passes 4 + 32 + 15 times round a ring of seven.
-  expect tab.is_visible("Press when they have the lantern. If you don’t, it’ll be Edie.")
+  expect tab.is_visible(
+    "Press the button, or Space, when they have the lantern. If you don’t, it’ll be Edie."
+  )
   wait(13s)
   expect tab.is_visible("Goodnight, Edie.") and tab.is_visible("That leaves 6 voices.")
 }

@@ -1,9 +1,18 @@
 // The settings and commands at the top of the page.
 import icons { Icon }
 import ./game
+import ./help { Help }
 import ./preferences { Pace }
 
 pub view Toolbar() {
+  var is_helping = false
+
+  fn show_help() {
+    game.pause()
+    @is_helping = true
+  }
+
+  if @is_helping { <Help on.close={@is_helping = false}/> }
   <div class="toolbar">
     <div class="segmented" role="group" aria-label="Pace">
       for pace in Pace.all {
@@ -34,6 +43,9 @@ pub view Toolbar() {
     </button>
     <button class="ghost small" aria-label="New carol" on.click={game.compose_another()}>
       <Icon name={icons.music}/><span class="wide-only">"New carol"</span>
+    </button>
+    <button class="ghost small" aria-label="How to play" on.click={show_help()}>
+      <Icon name={icons.circle_help}/><span class="wide-only">"How to play"</span>
     </button>
   </div>
 }

@@ -43,3 +43,15 @@ test "starting over at a door brings everyone back, and stops the clock" {
   expect outside(tab) == "Bram Otto Hugh Tom Maud Edie Nell Pip" and holder(tab) == "Bram"
   expect tab.is_visible("Start singing") and tab.count(css(".roll .lost")) == 0
 }
+
+test "the walk waits while the help is read" {
+  tab = start()
+  tab.click("Hurry on")
+  tab.click("How to play")
+  wait(1m)
+  expect tab.is_visible("Range and breath")
+  tab.press("escape")
+  expect not tab.is_visible("Range and breath")
+  tab.click("Walk on")
+  expect tab.is_visible("Send Bram in")
+}

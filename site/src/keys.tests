@@ -1,0 +1,60 @@
+import test_tabs { css, open_tab, wait }
+import ./playing { QuietSpeaker, holder, outside, start }
+import ./speaker { Speaker }
+
+with test_tabs, Speaker = QuietSpeaker {}
+
+test "a door can be played by keyboard alone" {
+  tab = open_tab("/?carol=9")
+  tab.press("space")
+  tab.press("h")
+  wait(900ms)
+  tab.press("p")
+  wait(1m)
+  tab.press("space")
+  expect holder(tab) == "Otto" and tab.count(css(".leaving")) == 0
+  tab.press("space")
+  expect outside(tab) == "Bram Hugh Tom Maud Edie Nell Pip"
+}
+
+test "Space sends the holder in even if another button was the last to be clicked" {
+  tab = start()
+  tab.press("h")
+  tab.click("Mute")
+  tab.press("space")
+  expect tab.is_visible("Goodnight, Bram.")
+  expect tab.attribute("Mute", "aria-pressed") == "true"
+}
+
+test "Space walks on after a click on Pause" {
+  tab = start()
+  tab.click("Pause")
+  tab.press("space")
+  expect tab.is_visible("Next door in 32")
+}
+
+test "before the walk, Space works the button that has the focus" {
+  tab = open_tab("/")
+  tab.press_in("Amble", "space")
+  expect tab.attribute("Amble", "aria-pressed") == "true" and tab.is_visible("Start singing")
+}
+
+test "a Space that's held down from before the door sends nobody in" {
+  tab = start()
+  tab.key_down("space")
+  wait(18s)
+  tab.key_repeat("space")
+  tab.key_up("space")
+  expect tab.is_visible("Door 1 of 7. Who goes in?")
+}
+
+test "hurrying does nothing at a door, or in a pause" {
+  tab = start()
+  tab.press("p")
+  tab.press("h")
+  tab.press("p")
+  expect tab.is_visible("Next door in 32")
+  tab.press("h")
+  tab.press("h")
+  expect tab.is_visible("Send Bram in")
+}
