@@ -1,4 +1,4 @@
-.chart { --roll-height: clamp(8.5rem, 100vh - 38.5rem, 15rem); display: grid; grid-template-columns: 20.5rem minmax(0, 1fr); gap: 0.7rem; }
+.chart { --roll-height: clamp(8rem, 100vh - 38.5rem, 15rem); display: grid; grid-template-columns: 20.5rem minmax(0, 1fr); gap: 0.7rem; }
 section { padding: 0.6rem 0.75rem 0.5rem; border: 1px solid var(--edge); border-radius: 1rem; background: var(--panel); }
 
 h2 { display: flex; align-items: baseline; gap: 0 0.7rem; margin: 0 0 0.3rem; font-size: 1.05rem; letter-spacing: 0; white-space: nowrap; }
@@ -47,5 +47,6 @@ ol { display: flex; gap: 0.4rem; margin: 0; padding: 0; list-style: none; }
   .verses { --roll-height: 4.5rem; }
   .verses h2 { display: grid; white-space: normal; }
   .summary { min-height: 2.1rem; }
+  .verse .foot { font-size: 0.7rem; }
   ol { display: grid; grid-template-columns: repeat(4, minmax(0, 1fr)); gap: 0.1rem 0.4rem; }
 }

@@ -1,4 +1,5 @@
-.scene { display: block; width: 100%; height: clamp(min(56vw, 15rem), 28.33vw, 21.5rem); background: #1a2550; }
+/* A narrow window crops the sides of the picture, and a short one crops its sky. */
+.scene { display: block; width: 100%; height: clamp(min(56vw, 15rem), min(28.33vw, 100vh - 26rem), 21.5rem); background: #1a2550; }
 
 .sliding { transition: translate var(--beat) linear; }
 .caroler { transition: translate 1s ease-in-out; }
