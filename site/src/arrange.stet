@@ -10,6 +10,10 @@ pub fn arrange(notes: [Note], singers: [Singer]) -> Sheet {
 
   // A note of the melody is lost only if nobody could take it, even by giving up all their harmony.
   claim every at in 0..notes.size { is_covered_or_unsingable(result, at) }
+  // A player who keeps one singer with the range and the breath for a phrase loses none of it.
+  claim every singer in singers {
+    if could_sing_alone(singer, notes) { every at in 0..notes.size { is_covered(result, at) } }
+  }
 
   var sheet = cover_melody(notes, singers)
   add_harmony(edit sheet)
@@ -87,6 +91,11 @@ fn offer_harmony(edit sheet: Sheet, voice: Int, at: Int, tones: [Int]) -> Bool {
   singer = sheet.singers[voice]
   pitch = singer.nearest(tones, (2 * singer.lowest + singer.highest) / 3) else return false
   sheet.offer(voice, at, :harmony(pitch))
+}
+
+spec fn could_sing_alone(singer: Singer, notes: [Note]) -> Bool {
+  (every note in notes { singer.lowest <= note.pitch <= singer.highest })
+    and notes.sum(note => note.ticks) <= singer.breath * ticks_per_beat
 }
 
 spec fn is_covered_or_unsingable(sheet: Sheet, at: Int) -> Bool {

@@ -90,6 +90,12 @@ pub fn Walk.advance(edit self) {
     @outside == old @outside and @lantern == (old @lantern + 1) % @outside.size
   }
 
+  // A stage runs for its full count of beats, and then gives way to another.
+  claim if old @beat + 1 < beats_in(old @stage) {
+    @stage == old @stage and @beat == old @beat + 1
+  } else {
+    @beat == 0 and (@stage != old @stage or @stage == :finished)
+  }
   // No door is walked past.
   claim if @verse != old @verse { old @stage == :goodnight and @verse == old @verse + 1 }
 
