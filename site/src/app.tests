@@ -1,5 +1,5 @@
 import test_tabs { css, open_tab, wait }
-import ./playing { holder, outside, start }
+import ./playing { holder, outside, send_in, start }
 
 // These keep the real speaker, so they also find any call that Web Audio refuses.
 with test_tabs
@@ -90,4 +90,14 @@ test "a reload in the middle of a verse goes back to the start" {
   wait(2s)
   tab.reload()
   expect tab.is_visible("Start singing") and holder(tab) == "Bram"
+}
+
+test "the one who has the melody is the one who's drawn singing it" {
+  tab = start()
+  send_in(tab, ["Hugh"])
+
+  // The second verse opens on 65, in a phrase that only Tom could take in one breath.
+  expect tab.texts(css(".caroler:has(.melody) .name")) == ["Tom"]
+  wait(540ms * 16)
+  expect tab.texts(css(".caroler:has(.melody) .name")) == ["Pip"]
 }

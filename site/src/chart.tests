@@ -76,3 +76,18 @@ test "a verse that's been sung keeps its lost notes, whoever leaves later" {
   expect place(tab, ".verse:nth-child(2) .lost") == ["32", "5", "1"]
   expect tab.count(css(".verse:nth-child(2) .melody")) == 27
 }
+
+test "once a needed singer is indoors, the loss shows without pointing" {
+  tab = start()
+  send_in(tab, ["Bram"])
+  expect advice(tab) == "From here, at least 1 note will be lost."
+}
+
+test "a singer who was tried out is forgotten when the walk starts over" {
+  tab = start()
+  tab.focus(css(".range:nth-child(1)"))
+  tab.press("h")
+  tab.press("space")
+  tab.click("Start over")
+  expect tab.count(css(".band")) == 0
+}
