@@ -101,3 +101,21 @@ test "the one who has the melody is the one who's drawn singing it" {
   wait(540ms * 16)
   expect tab.texts(css(".caroler:has(.melody) .name")) == ["Pip"]
 }
+
+test "the lantern is drawn in the holder's hand, and the fuse burns down" {
+  tab = open_tab("/?carol=9")
+  tab.set_reduced_motion(true)
+  tab.click("Start singing")
+  tab.click("Hurry on")
+  wait(800ms * 4 + 400ms)
+  (lantern, body) = (tab.bounding_box(css(".flame")), tab.bounding_box(css(".holder .tag")))
+  expect holder(tab) == "Maud" and body.x < lantern.x < body.x + body.width
+  left = tab.bounding_box(css(".fuse")).width / tab.bounding_box(css("#press")).width
+  expect (left - 0.75).abs() < 0.01
+}
+
+test "whoever went in stands at their own window" {
+  tab = start()
+  send_in(tab, ["Hugh"])
+  expect tab.attribute(css(".resident .figure"), "style") == "color: rgb(69, 201, 165);"
+}

@@ -91,3 +91,15 @@ test "a singer who was tried out is forgotten when the walk starts over" {
   tab.click("Start over")
   expect tab.count(css(".band")) == 0
 }
+
+test "a roll marks each breath, and draws the harmony at its own pitch" {
+  tab = open_tab("/?carol=9")
+
+  // The solo's first phrase is eight beats long, which is sixteen ticks.
+  expect tab.count(css(".verse:last-child .breath")) == 3
+  expect tab.attribute(css(".verse:last-child .breath:first-of-type"), "d") == "M 16 0 V 42"
+
+  // The carol opens on 75 over C minor, and Bram takes the root, 48.
+  expect place(tab, `.verse:first-child .melody[x="0"]`) == ["0", "9", "1"]
+  expect place(tab, `.verse:first-child .harmony[x="0"][fill="#6f9bff"]`) == ["0", "36", "1"]
+}
