@@ -10,9 +10,12 @@ pub fn arrange(notes: [Note], singers: [Singer]) -> Sheet {
 
   // A note of the melody is lost only if nobody could take it, even by giving up all their harmony.
   claim every at in 0..notes.size { is_covered_or_unsingable(result, at) }
+
   // A player who keeps one singer with the range and the breath for a phrase loses none of it.
   claim every singer in singers {
-    if could_sing_alone(singer, notes) { every at in 0..notes.size { is_covered(result, at) } }
+    if could_sing_alone(singer, notes) {
+      every at in 0..notes.size { is_covered(result, at) }
+    }
   }
 
   var sheet = cover_melody(notes, singers)
@@ -56,18 +59,12 @@ fn add_harmony(edit sheet: Sheet) {
     invariant has_same_melody(sheet, old sheet)
 
     for tone in sheet.notes[at].chord.tones() {
-      invariant has_same_melody(sheet, old sheet)
-
       if not sheet.has_tone(at, tone) { offer_tone(edit sheet, at, tone) }
     }
   }
 
   for at in 0..sheet.notes.size {
-    invariant has_same_melody(sheet, old sheet)
-
     for voice in 0..sheet.singers.size {
-      invariant has_same_melody(sheet, old sheet)
-
       _ = offer_harmony(edit sheet, voice, at, sheet.notes[at].chord.tones())
     }
   }
@@ -78,8 +75,6 @@ fn offer_tone(edit sheet: Sheet, at: Int, tone: Int) {
   claim has_same_melody(sheet, old sheet)
 
   for voice in 0..sheet.singers.size {
-    invariant has_same_melody(sheet, old sheet)
-
     if offer_harmony(edit sheet, voice, at, [tone]) { return }
   }
 }

@@ -27,14 +27,8 @@ pub fn render(verse: Verse, choir: [Singer]) -> List<Step> {
 
   var steps = List<Step>()
   for phrase in verse.phrases {
-    invariant every step in steps { keeps_the_rules(step, choir) }
-
     sheet = arrange(phrase.notes, choir)
-    for at in 0..sheet.notes.size {
-      invariant every step in steps { keeps_the_rules(step, choir) }
-
-      steps.push(step_at(sheet, at))
-    }
+    for at in 0..sheet.notes.size { steps.push(step_at(sheet, at)) }
   }
 
   steps
@@ -46,7 +40,6 @@ fn step_at(sheet: Sheet, at: Int) -> Step {
   note = sheet.notes[at]
   var voices = List<Sung>()
   for voice, singer in sheet.singers {
-    invariant every sung in voices { is_in_range(sung, sheet.singers) }
     invariant voices.is_empty() or any done in 0..voice { sheet.parts[done][at] != :rest }
     invariant every done in 0..voice {
       if sheet.parts[done][at] == :melody {

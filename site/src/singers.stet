@@ -28,8 +28,6 @@ pub fn Singer.nearest(self, tones: [Int], target: Int) -> Int? {
 
   var found: Int? = none
   for pitch in @lowest..=@highest {
-    invariant if found is some(kept) { @lowest <= kept <= @highest }
-
     if not tones.has(tone_of(pitch)) { continue }
     if found is some(kept) and (kept - target).abs() <= (pitch - target).abs() { continue }
     found = pitch

@@ -96,6 +96,7 @@ pub fn Walk.advance(edit self) {
   } else {
     @beat == 0 and (@stage != old @stage or @stage == :finished)
   }
+
   // No door is walked past.
   claim if @verse != old @verse { old @stage == :goodnight and @verse == old @verse + 1 }
 
