@@ -15,8 +15,8 @@ pub type Mode = major | minor
 // Its pitches are semitones above the tonic.
 pub data Tune { mode: Mode, notes: List<Note> }
 
-// A line has four stressed syllables, and each has a chord and a degree from that chord.
-data Stress { chord: Int, degree: Int }
+// A degree, and the degree of its chord's root. A line is planned as its four stressed ones.
+data ScaleNote { chord: Int, degree: Int }
 
 table scale(mode: Mode) -> List<Int> {
   :major => [0, 2, 4, 5, 7, 9, 11]
@@ -79,8 +79,8 @@ pub fn pick<T: Copy>(edit rng: Rng, choices: [T]) -> T {
 }
 
 // Picks a tone of each chord, always moving, and never by more than a fourth.
-fn wander(edit rng: Rng, chords: [Int], from: Int) -> List<Stress> {
-  var stresses = List<Stress>(), degree = from
+fn wander(edit rng: Rng, chords: [Int], from: Int) -> List<ScaleNote> {
+  var stresses = List<ScaleNote>(), degree = from
   for chord in chords {
     var choices = List<Int>()
     for next in max(degree - 3, lowest_degree)..=min(degree + 3, highest_degree) {
@@ -88,29 +88,29 @@ fn wander(edit rng: Rng, chords: [Int], from: Int) -> List<Stress> {
     }
 
     degree = pick(edit rng, choices)
-    stresses.push(Stress { chord, degree })
+    stresses.push(ScaleNote { chord, degree })
   }
 
   stresses
 }
 
 // Comes to rest on the tonic, from whichever side the tune is on.
-fn cadence(mode: Mode, from: Int) -> List<Stress> {
+fn cadence(mode: Mode, from: Int) -> List<ScaleNote> {
   [
-    Stress { chord: dominant(mode), degree: if from < 0 { -1 } else { 1 } },
-    Stress { chord: 0, degree: 0 },
+    ScaleNote { chord: dominant(mode), degree: if from < 0 { -1 } else { 1 } },
+    ScaleNote { chord: 0, degree: 0 },
   ]
 }
 
 // Puts an unstressed note between each two stresses. As in a hymn, it gets a chord that holds it.
-fn fill_in(mode: Mode, stresses: [Stress]) -> List<Stress> {
-  var steps: List<Stress> = [stresses[0]]
+fn fill_in(mode: Mode, stresses: [ScaleNote]) -> List<ScaleNote> {
+  var steps: List<ScaleNote> = [stresses[0]]
   for at in 1..stresses.size {
     (before, after) = (stresses[at - 1], stresses[at])
     degree = between(before.degree, after.degree)
     chord = [before.chord, 0, dominant(mode), 3].first_where(it => is_in_chord(degree, it))
       else panic("the three main chords hold every degree")
-    steps.extend([Stress { chord, degree }, after])
+    steps.extend([ScaleNote { chord, degree }, after])
   }
 
   steps
