@@ -27,7 +27,7 @@ pub fn sing(slot: Slot, tone: Tone, seconds: F64) {
   vibrato.connect(depth).connect(throat.detune)
 
   volume = GainNode(context, gain: 0)
-  volume.gain.set_target_at_time(if tone.is_lead { 0.2 } else { 0.06 }, slot.time, 0.03)
+  volume.gain.set_target_at_time(if tone.is_lead { 0.2 } else { 0.05 }, slot.time, 0.03)
   volume.gain.set_target_at_time(0, slot.time + seconds - 0.04, 0.045)
   throat
     .connect(volume)
