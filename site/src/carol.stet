@@ -1,12 +1,13 @@
 // Makes a whole carol from its number: the song, and a choir that has a way home without losing a
 // note. The way home is drawn first, and each verse is then set for the singers that it leaves.
 import random { Rng }
+import ./draws { pick }
 import ./lyrics
 import ./music { Verse }
 import ./relay
 import ./setting { Setting, bar_beats }
 import ./singers { Caroler, Singer }
-import ./tune { Mode, Tune, pick }
+import ./tune { Mode, Tune }
 import ./walk { verse_count }
 
 pub const highest_number = 99_999
@@ -33,6 +34,11 @@ pub fn Carol.singer(self, who: Caroler) -> Singer { @singers[Int(who)] }
 pub fn Carol.choir(self, members: [Caroler]) -> List<Singer> { members.map(who => @singer(who)) }
 
 pub fn compose(number: Number) -> Carol {
+  // A carol depends on nothing but its number, and on no draw that a later Stet may change.
+  claim never uses Random
+  claim never uses Clock
+  claim Rng.choice never called and Rng.between never called and Rng.chance never called
+
   var rng = random.new(number)
   title = lyrics.title(edit rng)
   words = lyrics.write(edit rng)
@@ -66,7 +72,8 @@ fn cast(edit rng: Rng) -> List<Singer> {
   var singers = List<Singer>()
   for at, who in Caroler.all {
     lowest = lowest_pitch + at * 7 / 2 + rng.below(3)
-    singers.push(Singer { who, lowest, highest: lowest + rng.between(9, 14), breath: lungs[at] })
+    highest = lowest + draws.between(edit rng, 9, 14)
+    singers.push(Singer { who, lowest, highest, breath: lungs[at] })
   }
 
   singers
@@ -79,12 +86,12 @@ fn set_solo(edit rng: Rng, edit singers: [Singer], soloist: Caroler, melody: Tun
   (low, high) = (pitches[0], pitches[pitches.size - 1])
   at = Int(soloist)
   tonic = singers[at].lowest - low
-  bars = rng.between(2, 3)
+  bars = draws.between(edit rng, 2, 3)
   stretch(edit singers[at], tonic + low, tonic + high)
   singers[at].breath = max(singers[at].breath, bars * bar_beats)
 
   neighbor = at + pick(edit rng, [-1, 1])
-  if 0 <= neighbor < singers.size and rng.chance(0.6) {
+  if 0 <= neighbor < singers.size and draws.chance(edit rng, 0.6) {
     stretch(edit singers[neighbor], tonic + low, tonic + high)
     singers[neighbor].breath = min(singers[neighbor].breath, bars * bar_beats - 1)
   }

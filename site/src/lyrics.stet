@@ -1,7 +1,7 @@
 // The carol's words. Every line has seven syllables, which hyphens mark within a word. A verse
 // opens with a couplet that counts the singers, and closes with one that would suit any verse.
 import random { Rng }
-import ./tune { pick }
+import ./draws { pick }
 
 const openings: List<List<Text>> = [
   [

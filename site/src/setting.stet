@@ -1,7 +1,8 @@
 // Every verse has the same tune. Its setting is what makes it ask for different voices.
 import random { Rng }
+import ./draws { pick }
 import ./music { Chord, Note, Phrase, Verse, octave, ticks_per_beat }
-import ./tune { Tune, bridge_line, line_notes, pick }
+import ./tune { Tune, bridge_line, line_notes }
 
 pub const bar_beats = 4
 
@@ -15,8 +16,9 @@ const breathings: List<List<Int>> = [[2, 2], [1, 1, 2], [2, 1, 1], [1, 3], [3, 1
 const key_changes = [0, 0, 2, 5, 7, 9, 10]
 
 pub fn vary(edit rng: Rng, home: Int) -> Setting {
+  key_change = pick(edit rng, key_changes)
   Setting {
-    tonic: home.floor_mod(octave) + pick(edit rng, key_changes) + octave * rng.between(3, 6),
+    tonic: home.floor_mod(octave) + key_change + octave * draws.between(edit rng, 3, 6),
     leap: pick(edit rng, [-1, 0, 1]),
     phrasing: pick(edit rng, breathings) + pick(edit rng, breathings),
   }

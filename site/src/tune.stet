@@ -1,6 +1,7 @@
 // Composes a tune of four lines, in the old carol form: a question, its answer, a bridge, and the
 // answer again. A degree is a step of the scale, counted from the tonic as 0.
 import random { Rng }
+import ./draws { pick }
 import ./music { Chord, Note, Ticks, octave }
 
 pub const line_notes = 7
@@ -50,7 +51,7 @@ const rhythms: List<List<Ticks>> = [
 ]
 
 pub fn compose(edit rng: Rng) -> Tune {
-  mode = if rng.chance(0.7) { Mode.major } else { Mode.minor }
+  mode = if draws.chance(edit rng, 0.7) { Mode.major } else { Mode.minor }
   question = wander(edit rng, pick(edit rng, questions(mode)), pick(edit rng, [-3, 0, 2]))
   answer = question[..2] + cadence(mode, question[1].degree)
   bridge = wander(edit rng, pick(edit rng, bridges(mode)), highest_degree)
@@ -72,10 +73,6 @@ pub fn compose(edit rng: Rng) -> Tune {
   }
 
   Tune { mode, notes }
-}
-
-pub fn pick<T: Copy>(edit rng: Rng, choices: [T]) -> T {
-  rng.choice(choices) else panic("there's nothing to pick from")
 }
 
 // Picks a tone of each chord, always moving, and never by more than a fourth.
