@@ -13,7 +13,8 @@ pub type Sound = voice(Tone) | bell(pitch: Int) | footstep | knock
 // `delay` is in beats, from the start of this one.
 pub data Cue { sound: Sound, delay: F64 = 0.0 }
 
-// The last note of a phrase is cut short by this many beats, so that the breath can be heard.
+// The last note of a phrase is cut short by this many beats, so that the breath can be heard. A
+// short one keeps half of its length, since the synthesizer needs that long to start and stop.
 const breath_gap = 0.45
 
 const lowest_bell = 67
@@ -35,7 +36,8 @@ fn voices(steps: [Step], beat: Int) -> List<Cue> {
   var cues = List<Cue>()
   for step in steps {
     if step.note.start / ticks_per_beat != beat { continue }
-    beats = in_beats(step.note.ticks) - if step.ends_phrase { breath_gap } else { 0.0 }
+    written = in_beats(step.note.ticks)
+    beats = if step.ends_phrase { written - min(breath_gap, written / 2.0) } else { written }
     vowel = vowel_in(step.note.syllable)
     for sung in step.voices {
       tone = Tone { who: sung.singer.who, pitch: sung.pitch, vowel, beats, is_lead: sung.is_melody }

@@ -1,5 +1,15 @@
 import ./carol { Number, compose }
-import ./rendition { render }
+import ./helpers { singer }
+import ./music { Note }
+import ./rendition { Sung, render }
+
+test "half a beat at the end of a phrase is long enough to sing" {
+  note = Note { start: 7, ticks: 1, pitch: 60, chord: Chord { root: 0 } }
+  sung = Sung { singer: singer(:tom, 55, 67), pitch: 60, is_melody: true }
+  tone = Tone { who: :tom, pitch: 60, vowel: :ee, beats: 0.25, is_lead: true }
+  expect voices([Step { note, voices: [sung], ends_phrase: true }], 3)
+    == [Cue { sound: :voice(tone), delay: 0.5 }]
+}
 
 test "only those outside are heard, each in their range, and never without the melody" (
   number: Number,
