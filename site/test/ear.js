@@ -1,0 +1,212 @@
+// Records a whole walk, with each singer on a track of their own, and compares the samples with
+// what the page drew. listen.py puts this ahead of the page's code. Times are in seconds.
+"use strict";
+
+const sampleRate = 16000;
+const singerCount = 8;
+const paces = { Amble: { walking: 0.66, door: 1.3 }, Stride: { walking: 0.44, door: 0.48 } };
+const paceName = new URLSearchParams(location.search).get("pace");
+const pace = paces[paceName];
+const verseToVerse = (32 + 4) * pace.walking + 16 * pace.door;
+const walkLength = 7 * verseToVerse + 32 * pace.walking + 1;
+
+// The speaker plays this far behind the picture.
+const latency = 0.06;
+
+// A voice is audible above this level, and has this long to reach it and to die away.
+const audible = 0.01;
+const attack = 0.03;
+const decay = 0.08;
+
+// ---- Recording ----
+
+// The page gets a context that renders to memory. Its last track has what the loudspeakers would.
+const studio = new OfflineAudioContext(singerCount + 1, (walkLength + 1) * sampleRate, sampleRate);
+const tracks = new ChannelMergerNode(studio, { numberOfInputs: singerCount + 1 });
+const loudspeakers = new GainNode(studio);
+tracks.connect(studio.destination);
+loudspeakers.connect(tracks, 0, singerCount);
+const resume = studio.resume.bind(studio);
+Object.defineProperties(studio, { destination: { value: loudspeakers }, resume: { value: async () => {} } });
+window.AudioContext = function () { return studio; };
+
+// The singers stand from left to right, so a voice is known by where it comes from.
+window.StereoPannerNode = class extends StereoPannerNode {
+  constructor(context, options) {
+    super(context, options);
+    this.connect(tracks, 0, Math.round(options.pan * 7 + 3.5));
+  }
+};
+
+// The page's timers follow the recording, so a busy machine can't change what's heard.
+const realTimeout = setTimeout.bind(window);
+const settle = () => new Promise((done) => realTimeout(done));
+const timers = new Map();
+let now = 0, lastTimer = 0, recording;
+performance.now = () => now * 1000;
+window.clearTimeout = (id) => timers.delete(id);
+window.setTimeout = (run, ms = 0) => {
+  timers.set(++lastTimer, { run, due: now + ms / 1000 });
+  return lastTimer;
+};
+
+async function recordUntil(time) {
+  now = time;
+  if (time <= studio.currentTime) return;
+  const suspended = studio.suspend(time);
+  if (recording) resume(); else recording = studio.startRendering();
+  await suspended;
+}
+
+async function playUntil(time) {
+  for (;;) {
+    await settle();
+    const [id, timer] = [...timers].sort((a, b) => a[1].due - b[1].due)[0] ?? [];
+    if (!timer || timer.due > time) return recordUntil(time);
+    timers.delete(id);
+    await recordUntil(timer.due);
+    timer.run();
+  }
+}
+
+// ---- What the page shows ----
+
+const all = (selector, within = document) => [...within.querySelectorAll(selector)];
+const number = (element, name) => Number(element.getAttribute(name));
+
+async function click(label) {
+  const find = () => all("button").find((button) => button.textContent === label);
+  while (!find()) await settle();
+  find().click();
+  await settle();
+}
+
+function pitchNamed(name) {
+  const tones = ["C", "C♯", "D", "E♭", "E", "F", "F♯", "G", "A♭", "A", "B♭", "B"];
+  return tones.indexOf(name.slice(0, -1)) + 12 * (Number(name.at(-1)) + 1);
+}
+
+function singersShown() {
+  return all(".range").map((range) => {
+    const [, name, low, high] = range.ariaLabel.match(/(\w+), (\S+) to (\S+),/);
+    const color = range.style.getPropertyValue("--voice");
+    return { name, color, lowest: pitchNamed(low), highest: pitchNamed(high) };
+  });
+}
+
+// A note starts at `from`, is held at least until `held`, and is silent from `gone`.
+function notesDrawn(singer) {
+  return all(".verse").flatMap((verse, at) => {
+    const time = (tick) => latency + at * verseToVerse + (tick * pace.walking) / 2;
+    const breaths = [64, ...all(".breath", verse).map((path) => Number(path.getAttribute("d").split(" ")[1]))];
+    return all(".melody, .harmony", verse).filter((bar) => bar.getAttribute("fill") === singer.color).map((bar) => {
+      const start = number(bar, "x"), end = start + Math.round(number(bar, "width"));
+      const note = {
+        name: `verse ${at + 1}, tick ${start}`,
+        pitch: 84 - number(bar, "y"),
+        isMelody: bar.classList.contains("melody"),
+        from: time(start),
+      };
+
+      // A phrase's last note stops early enough for a breath, but keeps half its length or more.
+      if (!breaths.includes(end)) return { ...note, held: time(end), gone: time(end) + decay };
+      return { ...note, held: time(Math.max(end - 0.9, (start + end) / 2)), gone: time(end) - 0.03 };
+    });
+  });
+}
+
+// Nobody presses, so every holder hums. A hum may be at any pitch in the singer's range.
+async function walkHome() {
+  const hums = [];
+  for (let door = 0; door < 7; door++) {
+    for (let beat = 0; beat < 16; beat++) {
+      const time = door * verseToVerse + 32 * pace.walking + beat * pace.door;
+      await playUntil(time + 0.1);
+      const from = time + latency, held = from + 0.8 * pace.door;
+      const who = all(".holder .name")[0].textContent;
+      hums.push({ name: `door ${door + 1}, beat ${beat}`, who, from, held, gone: held + decay });
+    }
+  }
+
+  await playUntil(walkLength);
+  resume();
+  return hums;
+}
+
+// ---- Listening ----
+
+const cut = (track, from, to) => track.subarray(Math.round(from * sampleRate), Math.round(to * sampleRate));
+const level = (samples) => Math.sqrt(samples.reduce((sum, it) => sum + it * it, 0) / samples.length);
+
+// The start of each fiftieth of a second between these times.
+function moments(from, to) {
+  return Array.from({ length: Math.max(0, Math.floor((to - from) / 0.02)) }, (_, at) => from + at * 0.02);
+}
+
+// The period is the shortest delay after which the wave nearly repeats.
+function pitchOf(samples) {
+  const longest = sampleRate / 80;
+  const mismatch = Array.from({ length: longest + 2 }, (_, delay) => {
+    let difference = 0, power = 0;
+    for (let at = delay; at < samples.length; at++) {
+      difference += (samples[at] - samples[at - delay]) ** 2;
+      power += samples[at] ** 2 + samples[at - delay] ** 2;
+    }
+    return difference / power;
+  });
+  const least = Math.min(...mismatch.slice(6));
+  const delay = mismatch.findIndex((it, at) => at >= 6 && it < least + 0.1 && it <= mismatch[at + 1]);
+  const [before, here, after] = mismatch.slice(delay - 1);
+  const period = delay + (before - after) / (2 * (before - 2 * here + after));
+  return Math.round(69 + 12 * Math.log2(sampleRate / period / 440));
+}
+
+function* faultsOf(singer, notes, track, mix) {
+  const isAudible = (time) => level(cut(track, time, time + 0.02)) > audible;
+  let silentFrom = 0;
+  for (const note of notes) {
+    const say = (fault) => `${singer.name}, ${note.name}: ${fault}`;
+    if (moments(silentFrom, note.from).some(isAudible)) yield say("is heard too early");
+
+    // While one note gives way to the next, the two may cancel each other for a moment.
+    const steadyFrom = note.from + (silentFrom > note.from ? decay : attack);
+    if (!moments(steadyFrom, note.held - 0.02).every(isAudible)) yield say("is late, or cut short");
+
+    const pitch = pitchOf(cut(track, note.held - 0.05, note.held));
+    if (note.pitch && pitch !== note.pitch) yield say(`is heard at ${pitch}, and drawn at ${note.pitch}`);
+    if (!(singer.lowest <= pitch && pitch <= singer.highest)) yield say(`${pitch} is out of range`);
+
+    const loudness = (samples) => level(cut(samples, note.from, note.held));
+    if (note.isMelody && loudness(mix) < loudness(track) / 2) yield say("doesn't reach the loudspeakers");
+
+    silentFrom = note.gone;
+    const next = notes[notes.indexOf(note) + 1]?.from ?? walkLength;
+    if (moments(note.gone, Math.min(next, note.gone + 1)).some(isAudible)) yield say("goes on too long");
+  }
+
+  if (moments(silentFrom, walkLength).some(isAudible)) yield `${singer.name} is heard from indoors`;
+}
+
+async function listen() {
+  // Painting every beat would take far longer than the recording does.
+  document.documentElement.style.display = "none";
+  await click(paceName);
+  await click("Start singing");
+  const hums = await walkHome();
+  const sound = await recording;
+  const faults = [];
+  let noteCount = 0;
+  for (const [place, singer] of singersShown().entries()) {
+    const notes = [...notesDrawn(singer), ...hums.filter((hum) => hum.who === singer.name)];
+    notes.sort((a, b) => a.from - b.from);
+    faults.push(...faultsOf(singer, notes, sound.getChannelData(place), sound.getChannelData(singerCount)));
+    noteCount += notes.length;
+  }
+
+  if (noteCount < 500) faults.push("too few notes were drawn for this to show anything");
+  return { heard: `${noteCount} notes`, faults: faults.slice(0, 10) };
+}
+
+listen()
+  .catch((error) => ({ heard: "nothing", faults: [error.stack] }))
+  .then((report) => location.assign(`/report?${encodeURIComponent(JSON.stringify(report))}`));
