@@ -1,3 +1,5 @@
+import random
+import ./carol { Number, compose }
 import ./helpers { notes_of, singer }
 import ./music { Chord, Ticks }
 import ./singers { Caroler }
@@ -68,4 +70,45 @@ test "no other way of sharing the melody loses fewer notes" (
     ((a, b, breath)) => singer(:tom, min(a, b), max(a, b), breath)
   )
   expect arrange(notes, singers).lost() == fewest_lost(notes, singers)
+}
+
+// The same search, fast enough for a real phrase. Two ways that leave the same voice singing, with
+// the same breath spent, can go on alike, so only the better of them is kept.
+fn fewest_lost_quickly(notes: [Note], singers: [Singer]) -> Int {
+  var ways: List<(Int?, Int, Int)> = [(none, 0, 0)]
+  for note in notes {
+    var next = List<(Int?, Int, Int)>()
+    for (last, spent, lost) in ways {
+      next.push((none, 0, lost + 1))
+      for voice, it in singers {
+        ticks = note.ticks + if last == voice { spent } else { 0 }
+        if it.lowest <= note.pitch <= it.highest and ticks <= it.breath * 2 {
+          next.push((voice, ticks, lost))
+        }
+      }
+    }
+
+    var seen = Set<(Int?, Int)>()
+    ways.clear()
+    for way in next.sorted_by(it => it.2) {
+      if not seen.has((way.0, way.1)) { ways.push(way) }
+      seen.add((way.0, way.1))
+    }
+  }
+
+  ways[0].2
+}
+
+test "no sharing of a real phrase loses fewer notes, in a choir of any size" (
+  number: Number,
+  seed: u32,
+) {
+  song = compose(number)
+  var rng = random.new(seed)
+  for size in 1..=8 {
+    choir = rng.sample(song.singers, size)
+    for phrase in song.verses.flat_map(verse => verse.phrases) {
+      expect arrange(phrase.notes, choir).lost() == fewest_lost_quickly(phrase.notes, choir)
+    }
+  }
 }
