@@ -8,44 +8,45 @@ import ./singers { Singer }
 pub fn arrange(notes: [Note], singers: [Singer]) -> Sheet {
   claim result.notes == notes and result.singers == singers
 
+  // The melody is sung just as it was planned, and no other sharing of it loses fewer notes.
+  claim follows(result, relay.plan(notes, singers))
+
   // A note of the melody is lost only if nobody could take it, even by giving up all their harmony.
   claim every at in 0..notes.size { is_covered_or_unsingable(result, at) }
 
   // A player who keeps one singer with the range and the breath for a phrase loses none of it.
   claim every singer in singers {
-    if could_sing_alone(singer, notes) {
+    if relay.can_hold(singer, notes) {
       every at in 0..notes.size { is_covered(result, at) }
     }
   }
 
-  var sheet = cover_melody(notes, singers)
+  leads = relay.plan(notes, singers)
+  var sheet = cover_melody(notes, singers, leads)
   add_harmony(edit sheet)
+  prove follows(sheet, leads)
+  prove every at in 0..notes.size { is_covered_or_unsingable(sheet, at) } by {
+    best_leaves_no_room(sheet, leads, at)
+  }
+
   sheet
 }
 
-pub fn cover_melody(notes: [Note], singers: [Singer]) -> Sheet {
-  claim result.notes == notes and result.singers == singers
-  claim every at in 0..notes.size { is_covered_or_unsingable(result, at) }
+fn cover_melody(notes: [Note], singers: [Singer], leads: [Int?]) -> Sheet {
+  proved require relay.is_singable(leads, notes, singers)
+  claim result.notes == notes and result.singers == singers and follows(result, leads)
 
   var sheet = Sheet(notes, singers)
-  for at, lead in relay.plan(notes, singers) {
-    invariant sheet.notes == notes and sheet.singers == singers and has_no_harmony(sheet)
+  for at, lead in leads {
+    invariant sheet.notes == notes and sheet.singers == singers
+    invariant every voice in 0..singers.size {
+      every note in 0..notes.size {
+        sheet.parts[voice][note]
+          == if note < at and leads[note] == some(voice) { :melody } else { :rest }
+      }
+    }
 
     if lead is some(voice) { _ = sheet.offer(voice, at, :melody) }
-  }
-
-  // The plan is only tested. Offering every note to everyone is what makes the claim a proved one.
-  for at in 0..notes.size {
-    invariant sheet.notes == notes and sheet.singers == singers and has_no_harmony(sheet)
-    invariant every done in 0..at { is_covered_or_unsingable(sheet, done) }
-
-    for voice in 0..singers.size {
-      invariant sheet.notes == notes and sheet.singers == singers and has_no_harmony(sheet)
-      invariant every done in 0..at { is_covered_or_unsingable(sheet, done) }
-      invariant is_covered(sheet, at) or every asked in 0..voice { cannot_take(sheet, asked, at) }
-
-      _ = sheet.offer(voice, at, :melody)
-    }
   }
 
   sheet
@@ -88,9 +89,33 @@ fn offer_harmony(edit sheet: Sheet, voice: Int, at: Int, tones: [Int]) -> Bool {
   sheet.offer(voice, at, :harmony(pitch))
 }
 
-spec fn could_sing_alone(singer: Singer, notes: [Note]) -> Bool {
-  (every note in notes { singer.lowest <= note.pitch <= singer.highest })
-    and notes.sum(note => note.ticks) <= singer.breath * ticks_per_beat
+pub spec fn follows(sheet: Sheet, leads: [Int?]) -> Bool {
+  leads.size == sheet.notes.size and every voice in 0..sheet.singers.size {
+    every at in 0..leads.size {
+      (sheet.parts[voice][at] == :melody) == (leads[at] == some(voice))
+    }
+  }
+}
+
+// If a singer had room for a lost note, then giving it to them would beat the best sharing.
+proof fn best_leaves_no_room(sheet: Sheet, leads: List<Int?>, at: Int) {
+  require 0 <= at < sheet.notes.size and follows(sheet, leads)
+  require relay.is_singable(leads, sheet.notes, sheet.singers)
+  require every other: List<Int?> {
+    if relay.is_singable(other, sheet.notes, sheet.singers) {
+      relay.gaps(leads) <= relay.gaps(other)
+    }
+  }
+
+  claim is_covered_or_unsingable(sheet, at)
+
+  if leads[at] is none {
+    prove every voice in 0..sheet.singers.size { cannot_take(sheet, voice, at) } by {
+      better = leads.with_item_at(at, some(voice))
+      prove relay.gaps(better) < relay.gaps(leads)
+      prove relay.is_singable(better, sheet.notes, sheet.singers)
+    }
+  }
 }
 
 spec fn is_covered_or_unsingable(sheet: Sheet, at: Int) -> Bool {
@@ -110,12 +135,6 @@ spec fn cannot_take(sheet: Sheet, voice: Int, at: Int) -> Bool {
       (every near in from..to { near == at or sheet.parts[voice][near] == :melody })
         and sheet.notes[from..to].sum(note => note.ticks) > singer.breath * ticks_per_beat
     }
-  }
-}
-
-spec fn has_no_harmony(sheet: Sheet) -> Bool {
-  every voice in 0..sheet.singers.size {
-    every at in 0..sheet.notes.size { sheet.parts[voice][at] is :rest | :melody }
   }
 }
 

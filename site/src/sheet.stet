@@ -24,6 +24,12 @@ pub type Sheet {
   }
   // No singer goes on for longer than their breath.
   claim every voice in 0..@singers.size { is_breathable(@parts[voice], @notes, @singers[voice]) }
+  // Only one singer has the melody at a time.
+  claim every at in 0..@notes.size {
+    every voice in 0..@singers.size {
+      every other in 0..voice { @parts[voice][at] != :melody or @parts[other][at] != :melody }
+    }
+  }
   // There's never harmony under a note of the melody that nobody is singing.
   claim every voice in 0..@singers.size {
     every at in 0..@notes.size {
