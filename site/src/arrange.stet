@@ -118,7 +118,7 @@ proof fn best_leaves_no_room(sheet: Sheet, leads: List<Int?>, at: Int) {
   }
 }
 
-spec fn is_covered_or_unsingable(sheet: Sheet, at: Int) -> Bool {
+pub spec fn is_covered_or_unsingable(sheet: Sheet, at: Int) -> Bool {
   is_covered(sheet, at) or every voice in 0..sheet.singers.size { cannot_take(sheet, voice, at) }
 }
 

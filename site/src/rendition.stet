@@ -1,49 +1,132 @@
 // A verse as a given choir sings it. The picture, the words and the sound are all drawn from this.
-import ./arrange { arrange }
-import ./music { Note, Verse }
-import ./sheet { Sheet }
+import ./arrange { arrange, is_covered_or_unsingable }
+import ./music { Note, Verse, ticks_per_beat }
+import ./relay
+import ./sheet { Sheet, is_breathable }
 import ./singers { Caroler, Singer }
+
+part proofs/rendition
 
 pub data Sung { singer: Singer, pitch: Int, is_melody: Bool }
 
 // A note of the tune, and all that's sung during it.
 pub data Step { note: Note, voices: List<Sung>, ends_phrase: Bool }
 
-pub fn Step.lead(self) -> Caroler? { @voices.first_where(it => it.is_melody)?.singer.who }
+pub fn Step.lead(self) -> Caroler? {
+  claim match result {
+    some(who) => @voices.any(it => it.is_melody and it.singer.who == who)
+    none => not @voices.any(it => it.is_melody)
+  }
 
-// Only the choir sings, each within their range, and if anything is sung then the melody is.
-spec fn keeps_the_rules(step: Step, choir: [Singer]) -> Bool {
-  (every sung in step.voices { is_in_range(sung, choir) })
-    and (step.voices.is_empty()
-      or step.voices.any(it => it.is_melody and it.pitch == step.note.pitch))
+  @voices.first_where(it => it.is_melody)?.singer.who
 }
 
-spec fn is_in_range(sung: Sung, choir: [Singer]) -> Bool {
-  choir.has(sung.singer) and sung.singer.lowest <= sung.pitch <= sung.singer.highest
-}
-
+// The steps go through the verse a phrase at a time, and every phrase is well sung.
 pub fn render(verse: Verse, choir: [Singer]) -> List<Step> {
+  require has_no_twins(choir)
+  claim result.map(step => step.note) == verse.notes()
   claim every step in result { keeps_the_rules(step, choir) }
+  claim every number, phrase in verse.phrases {
+    from = notes_before(verse, number)
+    to = notes_before(verse, number + 1)
+    0 <= from <= to <= result.size and is_well_sung(result[from..to], phrase.notes, choir)
+  }
 
   var steps = List<Step>()
-  for phrase in verse.phrases {
-    sheet = arrange(phrase.notes, choir)
-    for at in 0..sheet.notes.size { steps.push(step_at(sheet, at)) }
+  for number, phrase in verse.phrases {
+    invariant steps.size == notes_before(verse, number)
+    invariant steps.map(step => step.note) == verse.phrases[..number].flat_map(it => it.notes)
+    invariant every done in 0..number {
+      from = notes_before(verse, done)
+      to = notes_before(verse, done + 1)
+      0 <= from <= to <= steps.size
+        and is_well_sung(steps[from..to], verse.phrases[done].notes, choir)
+    }
+
+    steps.append(render_phrase(phrase.notes, choir))
   }
 
   steps
 }
 
+// Breath is counted for each person, so nobody may be in a choir twice.
+pub fn has_no_twins(choir: [Singer]) -> Bool {
+  claim result == every at in 0..choir.size {
+    every before in 0..at { choir[before].who != choir[at].who }
+  }
+
+  for at, singer in choir {
+    if choir[..at].any(it => it.who == singer.who) { return false }
+  }
+
+  true
+}
+
+fn render_phrase(notes: [Note], choir: [Singer]) -> List<Step> {
+  proved require has_no_twins(choir)
+  claim is_as_written(result, notes) and result.map(step => step.note) == notes
+  claim every step in result { keeps_the_rules(step, choir) }
+  claim is_well_sung(result, notes, choir)
+
+  sheet = arrange(notes, choir)
+  var steps = List<Step>()
+  for at in 0..notes.size {
+    invariant steps.size == at and every done in 0..at { copies(steps[done], sheet, done) }
+    invariant every step in steps { keeps_the_rules(step, choir) }
+
+    steps.push(step_at(sheet, at))
+  }
+
+  spec plan = relay.plan(notes, choir)
+  prove is_as_written(steps, notes)
+  prove every at in 0..notes.size { steps[at].voices.is_empty() == (plan[at] is none) }
+  prove steps.map(step => step.voices.is_empty()) == plan.map(lead => lead is none)
+  prove steps.count(step => step.voices.is_empty()) == relay.gaps(plan)
+  prove every voice in 0..choir.size { has_breath(choir[voice], steps, notes) } by {
+    breath_carries_over(steps, sheet, voice)
+  }
+
+  prove every at in 0..notes.size {
+    if steps[at].voices.is_empty() {
+      every singer in choir { cannot_take(singer, at, steps, notes) }
+    }
+  } by {
+    loss_carries_over(steps, sheet, at)
+  }
+
+  prove loses_only_the_unsingable(steps, notes, choir)
+  prove loses_the_fewest(steps, notes, choir)
+  prove loses_none_if_one_could_sing_it(steps, notes, choir)
+  steps
+}
+
 fn step_at(sheet: Sheet, at: Int) -> Step {
-  claim keeps_the_rules(result, sheet.singers)
+  proved require 0 <= at < sheet.notes.size and has_no_twins(sheet.singers)
+  claim keeps_the_rules(result, sheet.singers) and copies(result, sheet, at)
 
   note = sheet.notes[at]
   var voices = List<Sung>()
   for voice, singer in sheet.singers {
-    invariant voices.is_empty() or any done in 0..voice { sheet.parts[done][at] != :rest }
+    invariant every sung in voices {
+      any done in 0..voice {
+        sung.singer == sheet.singers[done]
+          and sheet.pitch(done, at) == sung.pitch
+          and sung.is_melody == (sheet.parts[done][at] == :melody)
+      }
+    }
+
     invariant every done in 0..voice {
-      if sheet.parts[done][at] == :melody {
-        voices.any(it => it.is_melody and it.pitch == note.pitch)
+      if sheet.parts[done][at] != :rest {
+        any sung in voices {
+          sung.singer == sheet.singers[done]
+            and sung.is_melody == (sheet.parts[done][at] == :melody)
+        }
+      }
+    }
+
+    invariant every place, sung in voices {
+      every other in voices[..place] {
+        other.singer.who != sung.singer.who and not (other.is_melody and sung.is_melody)
       }
     }
 
@@ -52,4 +135,103 @@ fn step_at(sheet: Sheet, at: Int) -> Step {
   }
 
   Step { note, voices, ends_phrase: at == sheet.notes.size - 1 }
+}
+
+// Only the choir sings, each one note within their range. If anything is sung then the melody is,
+// by one singer and as it's written.
+pub spec fn keeps_the_rules(step: Step, choir: [Singer]) -> Bool {
+  (every sung in step.voices {
+    choir.has(sung.singer) and sung.singer.lowest <= sung.pitch <= sung.singer.highest
+  })
+    and (every sung in step.voices {
+      if sung.is_melody { sung.pitch == step.note.pitch }
+    })
+    and (step.voices.is_empty() or step.voices.any(it => it.is_melody))
+    and every at, sung in step.voices {
+      every other in step.voices[..at] {
+        other.singer.who != sung.singer.who and not (other.is_melody and sung.is_melody)
+      }
+    }
+}
+
+spec fn notes_before(verse: Verse, phrase: Int) -> Int {
+  require 0 <= phrase <= verse.phrases.size
+
+  verse.phrases[..phrase].sum(it => it.notes.size)
+}
+
+spec fn is_well_sung(steps: [Step], notes: [Note], choir: [Singer]) -> Bool {
+  opaque
+
+  is_as_written(steps, notes)
+    and (every singer in choir { has_breath(singer, steps, notes) })
+    and loses_only_the_unsingable(steps, notes, choir)
+    and loses_the_fewest(steps, notes, choir)
+    and loses_none_if_one_could_sing_it(steps, notes, choir)
+}
+
+// There's a step for each note, and a breath after the last.
+spec fn is_as_written(steps: [Step], notes: [Note]) -> Bool {
+  steps.size == notes.size and every at, step in steps {
+    step.note == notes[at] and step.ends_phrase == (at == notes.size - 1)
+  }
+}
+
+spec fn has_breath(singer: Singer, steps: [Step], notes: [Note]) -> Bool {
+  require steps.size == notes.size
+
+  every from in 0..notes.size {
+    every to in from + 1..=notes.size {
+      if every at in from..to { sings(singer, steps[at]) } {
+        notes[from..to].sum(note => note.ticks) <= singer.breath * ticks_per_beat
+      }
+    }
+  }
+}
+
+spec fn loses_only_the_unsingable(steps: [Step], notes: [Note], choir: [Singer]) -> Bool {
+  require steps.size == notes.size
+
+  every at, step in steps {
+    if step.voices.is_empty() {
+      every singer in choir { cannot_take(singer, at, steps, notes) }
+    }
+  }
+}
+
+// The note is out of range, or it and the melody that this singer has around it would take more
+// than one breath. Their harmony is no excuse.
+spec fn cannot_take(singer: Singer, at: Int, steps: [Step], notes: [Note]) -> Bool {
+  require 0 <= at < notes.size and steps.size == notes.size
+
+  not (singer.lowest <= notes[at].pitch <= singer.highest) or any from in 0..=at {
+    any to in at + 1..=notes.size {
+      (every near in from..to { near == at or leads(singer, steps[near]) })
+        and notes[from..to].sum(note => note.ticks) > singer.breath * ticks_per_beat
+    }
+  }
+}
+
+spec fn loses_the_fewest(steps: [Step], notes: [Note], choir: [Singer]) -> Bool {
+  every other: List<Int?> {
+    if relay.is_singable(other, notes, choir) {
+      steps.count(step => step.voices.is_empty()) <= relay.gaps(other)
+    }
+  }
+}
+
+spec fn loses_none_if_one_could_sing_it(steps: [Step], notes: [Note], choir: [Singer]) -> Bool {
+  every singer in choir {
+    if relay.can_hold(singer, notes) {
+      every step in steps { not step.voices.is_empty() }
+    }
+  }
+}
+
+spec fn sings(singer: Singer, step: Step) -> Bool {
+  step.voices.any(it => it.singer.who == singer.who)
+}
+
+spec fn leads(singer: Singer, step: Step) -> Bool {
+  step.voices.any(it => it.singer.who == singer.who and it.is_melody)
 }
