@@ -1,8 +1,8 @@
 // What's to be heard on each beat of the walk.
 import ./carol { Carol }
 import ./music { Chord, octave, ticks_per_beat, tone_of }
-import ./rendition { Step }
-import ./singers { Caroler }
+import ./rendition { Step, Sung }
+import ./singers { Caroler, Singer }
 import ./vowels { Vowel, vowel_in }
 import ./walk { Walk }
 
@@ -20,6 +20,19 @@ const breath_gap = 0.45
 const lowest_bell = 67
 
 pub fn on_beat(song: Carol, walk: Walk, steps: [Step]) -> List<Cue> {
+  // In a verse, the voices are those of the steps that begin on this beat. At a door only the
+  // holder hums, within their range. At other times nobody sings.
+  claim if walk.stage == :singing { is_all_heard(steps, walk.beat, result) }
+  claim every cue in result {
+    if cue.sound is :voice(tone) {
+      match walk.stage {
+        :singing => is_called_for(tone, steps, walk.beat)
+        :doorstep => is_in_range(tone, song.singer(walk.holder()))
+        :goodnight | :finished => false
+      }
+    }
+  }
+
   tonic = song.verses[walk.verse].tonic
   home = Chord { root: tonic, is_minor: song.mode == :minor }
   match walk.stage {
@@ -33,6 +46,11 @@ pub fn on_beat(song: Carol, walk: Walk, steps: [Step]) -> List<Cue> {
 }
 
 fn voices(steps: [Step], beat: Int) -> List<Cue> {
+  claim is_all_heard(steps, beat, result)
+  claim every cue in result {
+    cue.sound is :voice(tone) and is_called_for(tone, steps, beat)
+  }
+
   var cues = List<Cue>()
   for step in steps {
     if step.note.start / ticks_per_beat != beat { continue }
@@ -74,3 +92,27 @@ fn bell(chord: Chord, rung: Int) -> Cue {
 }
 
 fn in_beats(ticks: Int) -> F64 { F64(ticks) / F64(ticks_per_beat) }
+
+spec fn is_all_heard(steps: [Step], beat: Int, cues: [Cue]) -> Bool {
+  every step in steps {
+    if step.note.start / ticks_per_beat == beat {
+      every sung in step.voices {
+        any cue in cues { cue.sound is :voice(tone) and plays(tone, sung) }
+      }
+    }
+  }
+}
+
+spec fn is_called_for(tone: Tone, steps: [Step], beat: Int) -> Bool {
+  any step in steps {
+    step.note.start / ticks_per_beat == beat and any sung in step.voices { plays(tone, sung) }
+  }
+}
+
+spec fn plays(tone: Tone, sung: Sung) -> Bool {
+  tone.who == sung.singer.who and tone.pitch == sung.pitch and tone.is_lead == sung.is_melody
+}
+
+spec fn is_in_range(tone: Tone, singer: Singer) -> Bool {
+  tone.who == singer.who and singer.lowest <= tone.pitch <= singer.highest
+}

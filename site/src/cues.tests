@@ -1,7 +1,7 @@
 import ./carol { Number, compose }
 import ./helpers { singer }
 import ./music { Note }
-import ./rendition { Sung, render }
+import ./rendition { render }
 
 test "half a beat at the end of a phrase is long enough to sing" {
   note = Note { start: 7, ticks: 1, pitch: 60, chord: Chord { root: 0 } }
@@ -39,5 +39,35 @@ test "only those outside are heard, each in their range, and never without the m
     } else {
       walk.advance()
     }
+  }
+}
+
+// Who sings, their pitch, whether they lead, and the beats on which they start and stop.
+type Heard = (Caroler, Int, Bool, F64, F64)
+
+test "each voice starts when it's written, and holds until the next note or the breath" (
+  number: Number,
+  members: List<Caroler>,
+) {
+  song = compose(number)
+  for verse in song.verses {
+    steps = render(verse, song.choir(Caroler.all.filter(who => not members.has(who))))
+    var written = List<Heard>(), heard = List<Heard>()
+    for step in steps {
+      start = F64(step.note.start) / 2.0
+      breath = if not step.ends_phrase { 0.0 } else if step.note.ticks == 1 { 0.25 } else { 0.45 }
+      stop = start + (F64(step.note.ticks) / 2.0 - breath)
+      written.extend(step.voices.map(it => (it.singer.who, it.pitch, it.is_melody, start, stop)))
+    }
+
+    for beat in 0..32 {
+      for cue in voices(steps, beat) {
+        :voice(tone) = cue.sound else continue
+        start = F64(beat) + cue.delay
+        heard.push((tone.who, tone.pitch, tone.is_lead, start, start + tone.beats))
+      }
+    }
+
+    expect heard == written
   }
 }
