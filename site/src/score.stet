@@ -4,6 +4,8 @@ import ./carol { Carol }
 import ./music { Verse }
 import ./singers { Caroler, Singer }
 
+part proofs/score
+
 pub data Tally { lost: Int = 0, full_chords: Int = 0 }
 
 pub fn Tally.plus(self, other: Tally) -> Tally {
@@ -11,6 +13,8 @@ pub fn Tally.plus(self, other: Tally) -> Tally {
 }
 
 pub fn tally(verse: Verse, choir: [Singer]) -> Tally {
+  claim result.lost >= 0
+
   sheets = verse.phrases.map(phrase => arrange(phrase.notes, choir))
   Tally { lost: sheets.sum(it => it.lost()), full_chords: sheets.sum(it => it.full_chords()) }
 }
@@ -20,23 +24,76 @@ pub data Route { order: List<Caroler> = [], tally: Tally = Tally {} }
 
 // The route that loses the fewest notes, and among those has the most full chords.
 pub fn best_route(carol: Carol) -> Route {
+  require carol.verses.size == Caroler.all.size
+  claim is_best(result, carol, Caroler.all)
+
   var known = Map<List<Caroler>, Route>()
   best_from(carol, Caroler.all, edit known)
 }
 
 // Many routes lead to the same choir, so `known` keeps the best way on from each.
 fn best_from(carol: Carol, outside: [Caroler], edit known: Map<List<Caroler>, Route>) -> Route {
+  proved require outside.size > 0 and are_different(outside) and are_best(known, carol)
+  claim is_best(result, carol, outside) and are_best(known, carol)
+
   if known.get(outside) is some(route) { return route }
   var routes = List<Route>()
-  for who in outside {
-    if outside.size == 1 { break }
-    rest = best_from(carol, outside.filter(it => it != who), edit known)
-    routes.push(Route { order: [who] + rest.order, tally: rest.tally })
+  if outside.size > 1 {
+    for at, who in outside {
+      invariant are_best(known, carol) and routes.size == at
+      invariant every done in 0..at { is_best_after(routes[done], outside[done], carol, outside) }
+
+      proof one_fewer(outside, who)
+      rest = best_from(carol, outside.filter(it => it != who), edit known)
+      routes.push(Route { order: [who] + rest.order, tally: rest.tally })
+    }
   }
 
   var best = routes.min_by(it => (it.tally.lost, -it.tally.full_chords)) else Route {}
-  verse = carol.verses[carol.verses.size - outside.size]
-  best.tally = best.tally.plus(tally(verse, carol.choir(outside)))
+  spec chosen = best
+  best.tally = best.tally.plus(tally_for(carol, outside))
+  proof best_of_the_best(best, chosen, routes, carol, outside)
   known[outside] = best
   best
+}
+
+// How the verse for a choir of this size goes.
+pub fn tally_for(carol: Carol, outside: [Caroler]) -> Tally {
+  tally(carol.verses[carol.verses.size - outside.size], carol.choir(outside))
+}
+
+pub spec data Total { lost: Int, full_chords: Int }
+
+// At each door one of those who are still out goes in, until only one is left.
+pub spec fn is_way_home(order: [Caroler], outside: [Caroler]) -> Bool {
+  who = order.first() else return outside.size == 1
+  outside.size > 1 and outside.has(who) and is_way_home(order[1..], outside.filter(it => it != who))
+}
+
+// How the rest of the walk goes, if these are outside and they go in in this order.
+pub spec fn total(carol: Carol, order: [Caroler], outside: [Caroler]) -> Total {
+  here = tally_for(carol, outside)
+  who = order.first() else return Total { lost: here.lost, full_chords: here.full_chords }
+  rest = total(carol, order[1..], outside.filter(it => it != who))
+  Total { lost: here.lost + rest.lost, full_chords: here.full_chords + rest.full_chords }
+}
+
+pub spec fn Total.is_tallied_as(self, tally: Tally) -> Bool {
+  @lost == tally.lost and @full_chords == tally.full_chords
+}
+
+pub spec fn Total.beats(self, tally: Tally) -> Bool {
+  @lost < tally.lost or (@lost == tally.lost and @full_chords > tally.full_chords)
+}
+
+// The route is a real way home, its tally is what following it gives, and no other beats that.
+pub spec fn is_best(route: Route, carol: Carol, outside: [Caroler]) -> Bool {
+  opaque
+
+  is_way_home(route.order, outside)
+    and route.tally.lost >= 0
+    and total(carol, route.order, outside).is_tallied_as(route.tally)
+    and every other: List<Caroler> {
+      if is_way_home(other, outside) { not total(carol, other, outside).beats(route.tally) }
+    }
 }

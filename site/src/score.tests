@@ -1,5 +1,6 @@
 import ./carol { Number, compose }
 import ./helpers { small_carol }
+import ./rendition { render }
 
 test "a tally counts the lost notes and the full chords" {
   small = small_carol()
@@ -40,4 +41,52 @@ test "every carol can be sung without losing a note, and no route beats the best
   order.swap(seed % 7, seed / 7 % 7)
   other = follow(song, order)
   expect other.lost > 0 or other.full_chords <= best.tally.full_chords
+}
+
+// The tally of every way home from here. A verse is slow to tally, so `known` keeps each choir's.
+fn every_walk(
+  song: Carol,
+  outside: [Caroler],
+  edit known: Map<List<Caroler>, Tally>,
+) -> List<(Int, Int)> {
+  if not known.has(outside) {
+    known[outside] = tally(song.verses[8 - outside.size], song.choir(outside))
+  }
+
+  here = copy known[outside]
+  if outside.size == 1 { return [(here.lost, here.full_chords)] }
+  var walks = List<(Int, Int)>()
+  for at in 0..outside.size {
+    for (lost, full_chords) in every_walk(song, outside[..at] + outside[at + 1..], edit known) {
+      walks.push((lost + here.lost, full_chords + here.full_chords))
+    }
+  }
+
+  walks
+}
+
+test "none of the 40,320 orders of leaving beats the best, even if all of them lose notes" {
+  set_time_limit(120s)
+  var song = compose(each(1, 9, 77, 4096, 99_999))
+  if each(false, true) {
+    for edit singer in song.singers { singer.breath = 2 }
+  }
+
+  var known = Map<List<Caroler>, Tally>()
+  walks = every_walk(song, Caroler.all, edit known)
+  expect walks.size == 40_320
+  best = best_route(song)
+  expect walks.min_by(((lost, full_chords)) => (lost, -full_chords))
+    == (best.tally.lost, best.tally.full_chords)
+  expect follow(song, best.order) == best.tally and Set.of(best.order).size == 7
+}
+
+test "a tally counts what's sung" (number: Number, absent: List<Caroler>) {
+  song = compose(number)
+  choir = song.choir(Caroler.all.filter(who => not absent.has(who)))
+  for verse in song.verses {
+    tones = render(verse, choir).map(step => Set.of(step.voices.map(it => it.pitch % 12)).size)
+    expect tally(verse, choir)
+      == Tally { lost: tones.count(it => it == 0), full_chords: tones.count(it => it == 3) }
+  }
 }

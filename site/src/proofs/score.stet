@@ -1,0 +1,61 @@
+// Why no way home beats the best: each begins by sending someone in, and can then do no better
+// than the best route for those who are left.
+part of score
+
+spec fn are_best(known: Map<List<Caroler>, Route>, carol: Carol) -> Bool {
+  every outside, route in known { is_best(route, carol, outside) }
+}
+
+spec fn is_best_after(route: Route, who: Caroler, carol: Carol, outside: [Caroler]) -> Bool {
+  route.order.first() == who
+    and is_best(
+      Route { order: route.order[1..], tally: route.tally },
+      carol,
+      outside.filter(it => it != who),
+    )
+}
+
+pub spec fn are_different(members: [Caroler]) -> Bool {
+  every who: Caroler { members.count(it => it == who) <= 1 }
+}
+
+pub proof fn one_fewer(outside: [Caroler], who: Caroler) {
+  require are_different(outside) and outside.has(who)
+  claim are_different(outside.filter(it => it != who))
+  claim outside.filter(it => it != who).size == outside.size - 1
+}
+
+proof fn best_of_the_best(
+  best: Route,
+  chosen: Route,
+  routes: [Route],
+  carol: Carol,
+  outside: [Caroler],
+) {
+  require outside.size > 0 and best.order == chosen.order and best.tally.lost >= 0
+  require best.tally.lost == chosen.tally.lost + tally_for(carol, outside).lost
+  require best.tally.full_chords == chosen.tally.full_chords + tally_for(carol, outside).full_chords
+  require if outside.size == 1 {
+    chosen == Route {}
+  } else {
+    routes.size == outside.size and routes.has(chosen) and every at, route in routes {
+      is_best_after(route, outside[at], carol, outside)
+        and not Total { lost: route.tally.lost, full_chords: route.tally.full_chords }.beats(
+          chosen.tally
+        )
+    }
+  }
+
+  claim is_best(best, carol, outside)
+
+  prove is_way_home(best.order, outside)
+  prove total(carol, best.order, outside).is_tallied_as(best.tally)
+  prove every other: List<Caroler> {
+    if is_way_home(other, outside) { not total(carol, other, outside).beats(best.tally) }
+  } by {
+    if other.first() is some(who) and outside.find(who) is some(at) {
+      prove is_best_after(routes[at], who, carol, outside)
+      prove not total(carol, other[1..], outside.filter(it => it != who)).beats(routes[at].tally)
+    }
+  }
+}
