@@ -97,3 +97,7 @@ pub spec fn is_best(route: Route, carol: Carol, outside: [Caroler]) -> Bool {
       if is_way_home(other, outside) { not total(carol, other, outside).beats(route.tally) }
     }
 }
+
+pub spec fn are_different(members: [Caroler]) -> Bool {
+  every who: Caroler { members.count(it => it == who) <= 1 }
+}

@@ -15,10 +15,6 @@ spec fn is_best_after(route: Route, who: Caroler, carol: Carol, outside: [Carole
     )
 }
 
-pub spec fn are_different(members: [Caroler]) -> Bool {
-  every who: Caroler { members.count(it => it == who) <= 1 }
-}
-
 pub proof fn one_fewer(outside: [Caroler], who: Caroler) {
   require are_different(outside) and outside.has(who)
   claim are_different(outside.filter(it => it != who))
