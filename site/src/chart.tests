@@ -1,5 +1,8 @@
 import test_tabs { BrowserTab, css, open_tab, wait }
-import ./playing { QuietSpeaker, send_in, start }
+import ./carol { Carol, Number, compose }
+import ./helpers { losses_of_every_choir }
+import ./playing { QuietSpeaker, holder, send_in, start }
+import ./singers { Caroler }
 import ./speaker { Speaker }
 
 with test_tabs, Speaker = QuietSpeaker {}
@@ -102,4 +105,32 @@ test "a roll marks each breath, and draws the harmony at its own pitch" {
   // The carol opens on 75 over C minor, and Bram takes the root, 48.
   expect place(tab, `.verse:first-child .melody[x="0"]`) == ["0", "9", "1"]
   expect place(tab, `.verse:first-child .harmony[x="0"][fill="#6f9bff"]`) == ["0", "36", "1"]
+}
+
+fn fewest_lost(song: Carol, verse: Int, available: [Caroler]) -> Int {
+  losses_of_every_choir(song, verse, available).map(losses => losses.count(it => it)).min()
+    else panic("there are enough for a choir")
+}
+
+test "at every door, the chart has what was lost and the least that would be" {
+  set_time_limit(120s)
+  number: Number = each(2, 77, 4096)
+  song = compose(number)
+  tab = open_tab("/?carol={number}")
+  tab.click("Start singing")
+  var still_out = Caroler.all.list(), sung = List<Text>()
+  for door in 0..7 {
+    lost = fewest_lost(song, door, still_out)
+    sung.push(if lost == 0 { "whole" } else { "{lost} lost" })
+
+    tab.click("Hurry on")
+    wait(800ms * (number % 5) + 100ms)
+    still_out.retain(who => who.title != holder(tab))
+    ahead = List.filled_by(7 - door, at => fewest_lost(song, door + 1 + at, still_out))
+    expect tab.texts(css(".fate"))
+      == sung + ahead.map(count => if count == 0 { "in reach" } else { "{count} lost" })
+
+    tab.click("Send {holder(tab)} in")
+    wait(540ms * 4 + 50ms)
+  }
 }

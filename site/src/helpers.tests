@@ -1,5 +1,6 @@
 import ./carol { Carol }
 import ./music { Chord, Note, Phrase, Verse }
+import ./rendition { render }
 import ./singers { Caroler, Singer }
 
 // A phrase of one-beat notes over a chord of C major.
@@ -29,4 +30,21 @@ pub fn small_carol() -> Carol {
 
 fn verse_of(pitches: [Int]) -> Verse {
   Verse { tonic: 60, phrases: [Phrase { notes: notes_of(pitches) }] }
+}
+
+// The notes that go unsung, for each choir of the verse's size that these could make. Each bit of
+// `kept` stands for one of them.
+pub fn losses_of_every_choir(song: Carol, verse: Int, available: [Caroler]) -> List<List<Bool>> {
+  var outcomes = List<List<Bool>>()
+  for kept in 0..1 << available.size {
+    var choir = List<Singer>()
+    for bit, who in available {
+      if ((kept >> bit) & 1) == 1 { choir.push(song.singer(who)) }
+    }
+
+    if choir.size != 8 - verse { continue }
+    outcomes.push(render(song.verses[verse], choir).map(step => step.lead() is none))
+  }
+
+  outcomes
 }

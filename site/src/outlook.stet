@@ -1,30 +1,73 @@
 // Looks ahead at the verses that haven't been sung.
 import ./carol { Carol }
-import ./music { Verse }
 import ./relay
-import ./singers { Caroler, Singer }
+import ./singers { Caroler }
 
 // Says of each note whether it would be lost, if the verse went to the best choir of its size that
 // can be made from `available`. Each verse is judged by itself, so two that are both in reach may
 // still need singers who can't both be kept.
 pub fn forecast(song: Carol, verse: Int, available: [Caroler]) -> List<Bool> {
+  require 0 <= verse < song.verses.size
+  spec size = song.verses.size - verse
+
+  // It never promises too much: some choir of that size loses just these notes.
+  claim if available.size >= size {
+    any members: List<Caroler> {
+      members.size == size
+        and is_drawn_from(members, available)
+        and result == relay.lost_notes(song.verses[verse], song.choir(members))
+    }
+  }
+
+  // Nor does it give a false alarm: no choir of that size loses fewer.
+  claim every members: List<Caroler> {
+    if members.size == size and is_drawn_from(members, available) {
+      result.count(it => it)
+        <= relay.lost_notes(song.verses[verse], song.choir(members)).count(it => it)
+    }
+  }
+
   var best = List.filled(song.verses[verse].notes().size, true)
-  for members in groups(available, song.verses.size - verse) {
-    losses = lost_notes(song.verses[verse], song.choir(members))
+  choirs = groups(available, song.verses.size - verse)
+  for at, members in choirs {
+    invariant at == 0 or any done in 0..at {
+      best == relay.lost_notes(song.verses[verse], song.choir(choirs[done]))
+    }
+
+    invariant every done in 0..at {
+      best.count(it => it)
+        <= relay.lost_notes(song.verses[verse], song.choir(choirs[done])).count(it => it)
+    }
+
+    losses = relay.lost_notes(song.verses[verse], song.choir(members))
     if not losses.has(true) { return losses }
-    if losses.count(it => it) < best.count(it => it) { best = losses }
+    if at == 0 or losses.count(it => it) < best.count(it => it) { best = losses }
   }
 
   best
 }
 
-fn lost_notes(verse: Verse, choir: [Singer]) -> List<Bool> {
-  verse.phrases.flat_map(phrase => relay.plan(phrase.notes, choir).map(lead => lead is none))
-}
-
 // Every way to choose this many of them.
 fn groups(members: [Caroler], size: Int) -> List<List<Caroler>> {
+  proved require size >= 0
+  claim every group in result { group.size == size and is_drawn_from(group, members) }
+  claim every group: List<Caroler> {
+    if group.size == size and is_drawn_from(group, members) { result.has(group) }
+  }
+
+  claim if members.size >= size { result.size > 0 }
+
   if size == 0 { return [[]] }
   if members.size < size { return [] }
   groups(members[1..], size - 1).map(rest => [members[0]] + rest) + groups(members[1..], size)
+}
+
+// Whether the group is what's left of the line when some of them, or none, have stepped out.
+spec fn is_drawn_from(group: [Caroler], line: [Caroler]) -> Bool {
+  decreases line.size
+  claim if result { group.size <= line.size }
+
+  if group.size == 0 { return true }
+  if line.size == 0 { return false }
+  is_drawn_from(group, line[1..]) or (group[0] == line[0] and is_drawn_from(group[1..], line[1..]))
 }

@@ -1,5 +1,6 @@
+import random
 import ./carol { Number, compose }
-import ./helpers { small_carol }
+import ./helpers { losses_of_every_choir, small_carol }
 import ./score
 
 expect groups([:bram, :tom, :pip], 2) == [[:bram, :tom], [:bram, :pip], [:tom, :pip]]
@@ -22,5 +23,19 @@ test "the forecast for the next verse is what then happens" (number: Number, see
     _ = outside.remove(seed % outside.size)
     lost = score.tally(song.verses[verse], song.choir(outside)).lost
     expect forecast(song, verse, outside).count(it => it) == lost
+  }
+}
+
+test "a later verse's forecast is what its best choir would sing" (number: Number, seed: u32) {
+  set_time_limit(120s)
+  song = compose(number)
+  var rng = random.new(seed)
+  staying = rng.sample(Caroler.all, 2 + rng.below(6))
+  available = Caroler.all.filter(who => staying.has(who))
+  for verse in 8 - available.size..8 {
+    outcomes = losses_of_every_choir(song, verse, available)
+    foretold = forecast(song, verse, available)
+    expect outcomes.has(foretold)
+    expect outcomes.all(losses => losses.count(it => it) >= foretold.count(it => it))
   }
 }

@@ -1,5 +1,5 @@
 // Plans how the singers hand the melody to each other, so that as few notes as possible are lost.
-import ./music { Note, ticks_per_beat }
+import ./music { Note, Verse, ticks_per_beat }
 import ./singers { Singer }
 
 part proofs/relay
@@ -70,6 +70,11 @@ pub fn plan(notes: [Note], singers: [Singer]) -> List<Int?> {
   }
 
   best(endings[0]).leads
+}
+
+// Says of each note of a verse whether this choir loses it.
+pub fn lost_notes(verse: Verse, choir: [Singer]) -> List<Bool> {
+  verse.phrases.flat_map(phrase => plan(phrase.notes, choir).map(lead => lead is none))
 }
 
 // A plan for each way to begin at this note, followed by the best of the later ones that can be.

@@ -25,6 +25,7 @@ pub fn Step.lead(self) -> Caroler? {
 pub fn render(verse: Verse, choir: [Singer]) -> List<Step> {
   require has_no_twins(choir)
   claim result.map(step => step.note) == verse.notes()
+  claim result.map(step => step.voices.is_empty()) == relay.lost_notes(verse, choir)
   claim every step in result { keeps_the_rules(step, choir) }
   claim every number, phrase in verse.phrases {
     from = notes_before(verse, number)
@@ -36,6 +37,9 @@ pub fn render(verse: Verse, choir: [Singer]) -> List<Step> {
   for number, phrase in verse.phrases {
     invariant steps.size == notes_before(verse, number)
     invariant steps.map(step => step.note) == verse.phrases[..number].flat_map(it => it.notes)
+    invariant steps.map(step => step.voices.is_empty()) == verse.phrases[..number].flat_map(
+      it => relay.plan(it.notes, choir).map(lead => lead is none)
+    )
     invariant every done in 0..number {
       from = notes_before(verse, done)
       to = notes_before(verse, done + 1)
@@ -67,6 +71,8 @@ fn render_phrase(notes: [Note], choir: [Singer]) -> List<Step> {
   claim is_as_written(result, notes) and result.map(step => step.note) == notes
   claim every step in result { keeps_the_rules(step, choir) }
   claim is_well_sung(result, notes, choir)
+  claim result.map(step => step.voices.is_empty())
+    == relay.plan(notes, choir).map(lead => lead is none)
 
   sheet = arrange(notes, choir)
   var steps = List<Step>()
