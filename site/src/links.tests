@@ -4,26 +4,10 @@
 import codec
 import sha256 { sha256 }
 import test_tabs { css, open_tab }
-import ./carol { Carol, Number, compose, highest_pitch }
-import ./music { Note, Verse, pitch_name }
+import ./carol { Number, compose, highest_pitch }
+import ./music { pitch_name }
 import ./score { Tally, best_route }
-
-// All that a player sees or hears of a carol. It's spelled out field by field, so that renaming
-// or adding a field changes no fingerprint.
-fn transcript(song: Carol) -> List<Text> {
-  voices = song.singers.map(it => "{it.who.title} {it.lowest}-{it.highest} breath {it.breath}")
-  ["{song.title}, in a {song.mode.name} key"] + voices + song.verses.map(written_out)
-}
-
-fn written_out(verse: Verse) -> Text {
-  phrases = verse.phrases.map(phrase => phrase.notes.map(written_note).join(" "))
-  "tonic {verse.tonic}: {phrases.join(" | ")}"
-}
-
-fn written_note(note: Note) -> Text {
-  chord = "{note.chord.root.floor_mod(12)}{if note.chord.is_minor { "m" } else { "" }}"
-  "{note.start}+{note.ticks}:{note.pitch}/{chord}[{note.syllable}]"
-}
+import ./transcript { transcript }
 
 // One fingerprint for `count` carols, whose numbers are `step` apart.
 fn fingerprint(first: Number, count: Int, step: Int) -> Text {
