@@ -113,6 +113,8 @@ proof fn best_leaves_no_room(sheet: Sheet, leads: List<Int?>, at: Int) {
     prove every voice in 0..sheet.singers.size { cannot_take(sheet, voice, at) } by {
       better = leads.with_item_at(at, some(voice))
       prove relay.gaps(better) < relay.gaps(leads)
+
+      // This supposes that the voice could take the note, and so contradicts the last `require`.
       prove relay.is_singable(better, sheet.notes, sheet.singers)
     }
   }

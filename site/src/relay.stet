@@ -53,6 +53,8 @@ pub fn plan(notes: [Note], singers: [Singer]) -> List<Int?> {
   endings[notes.size].push(Plan {})
   for at in reverse 0..notes.size {
     invariant endings.size == notes.size + 1 and endings[notes.size].size > 0
+
+    // Each plan so far can be sung, and no way to begin has been left out.
     invariant every from in at..=notes.size { are_sound(endings[from], notes[from..], singers) }
     invariant every from in at..notes.size {
       tries_all(endings[from], from, endings, notes, singers)
@@ -97,7 +99,6 @@ fn plans_from(at: Int, endings: [List<Plan>], notes: [Note], singers: [Singer]) 
     }
 
     for end in at + 1..at + longest_stretch(notes[at..], singer) + 1 {
-      invariant are_sound(plans, notes[at..], singers)
       invariant every done in 0..voice {
         every to in at + 1..=notes.size {
           if can_hold(singers[done], notes[at..to]) { tries(plans, some(done), endings[to]) }
@@ -149,7 +150,6 @@ fn longest_stretch(notes: [Note], singer: Singer) -> Int {
 
   var spent = 0
   for count, note in notes {
-    invariant spent == notes[..count].sum(it => it.ticks)
     invariant every done in 1..=count { can_hold(singer, notes[..done]) }
 
     spent += note.ticks

@@ -43,7 +43,6 @@ fn best_from(carol: Carol, outside: [Caroler], edit known: Map<List<Caroler>, Ro
       invariant are_best(known, carol) and routes.size == at
       invariant every done in 0..at { is_best_after(routes[done], outside[done], carol, outside) }
 
-      proof one_fewer(outside, who)
       rest = best_from(carol, outside.filter(it => it != who), edit known)
       routes.push(Route { order: [who] + rest.order, tally: rest.tally })
     }

@@ -75,7 +75,6 @@ proof fn all_but_one_is_a_way_home(order: [Caroler], outside: [Caroler]) {
   claim score.is_way_home(order, outside)
 
   if order.first() is some(who) {
-    score.one_fewer(outside, who)
     prove not order[1..].has(who)
     all_but_one_is_a_way_home(order[1..], outside.filter(it => it != who))
   }

@@ -93,10 +93,7 @@ proof fn is_matched(
     is_matched(other, end, endings, notes, singers)
     prove can_hold(singers[voice], notes[at..end])
     prove tries(endings[at], some(voice), endings[end])
-    prove gaps(other[at..]) >= gaps(other[end..])
   } else {
     is_matched(other, at + 1, endings, notes, singers)
-    prove tries(endings[at], none, endings[at + 1])
-    prove gaps(other[at..]) == gaps(other[at + 1..]) + 1
   }
 }

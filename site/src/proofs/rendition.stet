@@ -20,9 +20,6 @@ proof fn breath_carries_over(steps: [Step], sheet: Sheet, voice: Int) {
   claim has_breath(sheet.singers[voice], steps, sheet.notes)
 
   prove is_breathable(sheet.parts[voice], sheet.notes, sheet.singers[voice])
-  prove every at in 0..steps.size {
-    sings(sheet.singers[voice], steps[at]) == (sheet.parts[voice][at] != :rest)
-  }
 }
 
 proof fn loss_carries_over(steps: [Step], sheet: Sheet, at: Int) {

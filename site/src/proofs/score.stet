@@ -43,15 +43,4 @@ proof fn best_of_the_best(
   }
 
   claim is_best(best, carol, outside)
-
-  prove is_way_home(best.order, outside)
-  prove total(carol, best.order, outside).is_tallied_as(best.tally)
-  prove every other: List<Caroler> {
-    if is_way_home(other, outside) { not total(carol, other, outside).beats(best.tally) }
-  } by {
-    if other.first() is some(who) and outside.find(who) is some(at) {
-      prove is_best_after(routes[at], who, carol, outside)
-      prove not total(carol, other[1..], outside.filter(it => it != who)).beats(routes[at].tally)
-    }
-  }
 }
