@@ -29,6 +29,14 @@ pub fn arrange(notes: [Note], singers: [Singer]) -> Sheet {
     best_leaves_no_room(sheet, leads, at)
   }
 
+  prove every voice in 0..singers.size {
+    if relay.can_hold(singers[voice], notes) {
+      every at in 0..notes.size { is_covered(sheet, at) }
+    }
+  } by {
+    one_voice_is_enough(sheet, voice)
+  }
+
   sheet
 }
 
@@ -118,6 +126,11 @@ proof fn best_leaves_no_room(sheet: Sheet, leads: List<Int?>, at: Int) {
       prove relay.is_singable(better, sheet.notes, sheet.singers)
     }
   }
+}
+
+proof fn one_voice_is_enough(sheet: Sheet, voice: Int) {
+  require 0 <= voice < sheet.singers.size and relay.can_hold(sheet.singers[voice], sheet.notes)
+  claim every at in 0..sheet.notes.size { not cannot_take(sheet, voice, at) }
 }
 
 pub spec fn is_covered_or_unsingable(sheet: Sheet, at: Int) -> Bool {
