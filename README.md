@@ -6,9 +6,14 @@ share out the melody and the chords as far as their range and breath allow. You 
 hope to leave one voice that can finish the tune alone. All the sound is synthesized in the browser.
 
     stet run --watch    # serves it at http://127.0.0.1:8080, and needs Node 22.15 or later
-    stet test           # some of the tests need Chromium
+    stet test --scripts # some of the tests need Chromium, and the script needs Python too
     stet prove
     stet release        # writes the site to site/dist
+
+After a change to how carols are composed, also check every one of them. It takes about six minutes
+on four cores.
+
+    stet build slow/every_carol.stet -o tmp/every_carol && tmp/every_carol
 
 It's written in Stet, whose pages are experimental. It has been tried only in Chromium.
 
@@ -27,40 +32,67 @@ It's written in Stet, whose pages are experimental. It has been tried only in Ch
 
 ## The rules, and what's proved
 
-These are proved for every tune, every choir and every run of presses.
+These are proved for every tune, every choir and every run of presses. A proof says nothing of a
+call that panics or never ends.
 
 - **Exactly one singer leaves at each door.** A press there sends in the lantern holder, and a press
   anywhere else changes nothing. If nobody presses, the last holder goes. No door is skipped, nobody
   leaves twice, and the walk ends with one singer out. (`walk.stet`)
+- **A verse is sung as it's written.** Every note comes in its turn, and is either lost or has
+  exactly one singer on the melody. Only the choir sings, and nobody has two notes at once.
+  (`rendition.stet`)
 - **No singer is given a note outside their range,** in the melody or the harmony, or the note that
-  they hum at a door. (`sheet.stet`, `rendition.stet`, `singers.stet`)
-- **Within a phrase, nobody sings for longer than their breath.** Everyone breathes between phrases.
-  (`sheet.stet`)
+  they hum at a door. (`rendition.stet`, `cues.stet`)
+- **Within a phrase, nobody sings for longer than their breath.** (`rendition.stet`)
 - **The melody is covered before any harmony.** There's never harmony under a note that nobody
   sings. A note is lost only if no singer could add it to their share of the melody, even by giving
   up all their harmony. If one singer has the range and the breath for a whole phrase, none of it is
-  lost. (`sheet.stet`, `arrange.stet`)
+  lost. (`rendition.stet`)
+- **No other way of sharing a phrase's melody would lose fewer notes.** (`relay.stet`,
+  `rendition.stet`)
+- **On each beat of a verse, the speaker's cues have the voices that begin on it,** at their own
+  pitches, and no others. When each starts within the beat, and how long it lasts, are only tested.
+  (`cues.stet`)
+- **A forecast is exact.** Given enough singers, some choir of the verse's size would lose just the
+  notes that it marks, and none would lose fewer. (`outlook.stet`, `rendition.stet`)
+- **The best way home is the best.** No order of leaving loses fewer notes, or as few with more
+  full chords. A walk gets the third star exactly when it loses no note and no order beats it. Both
+  go by each verse's tally, and that a tally counts what's sung is only tested. (`score.stet`,
+  `verdict.stet`)
+- **Composing reads no clock and no outside randomness,** and never calls `Rng.choice`, `between`
+  or `chance`, whose answers a later Stet may change. (`carol.stet`, `draws.stet`)
+
+These are checked on every call: that nobody is in a choir twice, and that a carol that's judged
+has eight verses.
 
 These are only tested.
 
-- No other way of sharing the melody would lose fewer notes. A test tries every way, on short phrases.
-- Every carol has a way home that loses nothing, and the "best way home" is the best.
-- Whatever is sung belongs to the chord. Chords are filled greedily, so a cleverer choir might
-  sometimes complete more of them.
-- The chart's forecasts, the counts and the stars.
-- That the page gives the rules the right singers and presses, and that what it draws and sends to
-  the speaker is what they decided.
+- **A link keeps its puzzle.** The tests pin the title, voices, notes, chords and words of about 200
+  carols, and the third star's target for six. slow/every_carol.stet pins all 99,999, without their
+  targets. Four are read back from the page.
+- **Every carol has a way home that loses nothing,** and its voices fit the chart. The tests try a
+  sample, and slow/every_carol.stet tries them all.
+- **What's heard is what's drawn, and everyone breathes between phrases.** site/test/listen.py
+  records two whole walks in Chromium, with a track for each singer. It measures each note's pitch
+  to the nearest semitone, and its start and end to within a tenth of a second. It doesn't judge
+  the timbre, the balance, the bells or the footsteps, or listen to a press, a pause or a mute.
+- Harmony is sung at all, and whatever is sung belongs to the chord. Chords are filled greedily, so
+  a cleverer choir might sometimes complete more of them.
+- The counts, the first two stars, and who is said to go in if nobody presses.
+- That the page gives the rules the right singers and presses, and draws what they decided.
 
-No test listens to the synthesizer. Tests only check that Web Audio accepts its calls.
+The relay, the forecasts and the best way home are also compared with plain searches on real
+carols, in case a claim has the rule wrong.
 
 ## The code
 
-It's all in site/src.
+It's all in site/src, with the longer proofs in site/src/proofs.
 
 | Job | Files |
 |-|-|
 | The rules | `walk`, `singers`, `music`, `sheet`, `relay`, `arrange`, `rendition` |
-| Composing | `tune`, `lyrics`, `setting`, `carol` |
+| Composing | `tune`, `lyrics`, `setting`, `carol`, `draws` |
+| Pinning a carol, for the tests | `transcript` |
 | Looking ahead, and scoring | `outlook`, `score`, `verdict` |
 | Sound | `cues`, `vowels`, `synth`, `speaker` |
 | State | `game`, `preferences`, `keys` |
