@@ -36,6 +36,17 @@ test "the holder is whoever had the lantern when the button went down" {
   expect outside(tab) == "Otto Hugh Tom Maud Edie Nell Pip"
 }
 
+test "a press that comes just before the door sends nobody in when it's let go" {
+  tab = start()
+  wait(540ms * 32 - 100ms)
+  tab.hover("Next door in 1")
+  tab.pointer_down()
+  wait(200ms)
+  tab.pointer_up()
+  expect outside(tab) == "Bram Otto Hugh Tom Maud Edie Nell Pip"
+  expect tab.is_visible("Send Bram in")
+}
+
 test "if nobody presses, the last holder goes in" {
   tab = start()
   wait(540ms * 32 + 800ms * 16 - 100ms)
