@@ -47,6 +47,17 @@ test "a press that comes just before the door sends nobody in when it's let go" 
   expect tab.is_visible("Send Bram in")
 }
 
+test "a finger starts the walk, walks on after a pause, and sends the holder in" {
+  tab = open_tab("/?carol=9")
+  tab.tap("Start singing")
+  tab.tap("Hurry on")
+  tab.tap("Pause")
+  tab.tap("Walk on")
+  expect tab.count(css(".leaving")) == 0
+  tab.tap("Send Bram in")
+  expect outside(tab) == "Otto Hugh Tom Maud Edie Nell Pip"
+}
+
 test "if nobody presses, the last holder goes in" {
   tab = start()
   wait(540ms * 32 + 800ms * 16 - 100ms)

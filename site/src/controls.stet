@@ -20,8 +20,18 @@ pub view Controls() {
   live is_idle = game.is_walking and not game.is_at_door
   live beats_left = if game.walk.stage == :doorstep { doorstep_beats - game.walk.beat } else { 0 }
 
+  // A press counts as it goes down. A pointer and Space also click as they come up, and by then the
+  // lantern may have moved on or a door may have come, so on the walk those clicks do nothing.
+  // Enter's click and a screen reader's are presses in themselves.
+  var has_pointer_lifted = false
+
+  fn click(click_count: Int) {
+    is_release = @has_pointer_lifted and click_count > 0
+    @has_pointer_lifted = false
+    if not (is_release and game.is_walking) { game.press() }
+  }
+
   <div class="controls">
-    // A click comes when the finger lifts, and by then the lantern may have moved on.
     <button
       id="press"
       class="plain press"
@@ -30,7 +40,9 @@ pub view Controls() {
       aria-disabled={@is_idle}
       autofocus={not game.is_walking}
       on.pointerdown={if event.button == 0 { game.send_holder_in() }}
-      on.click={game.press()}
+      on.pointerup={@has_pointer_lifted = event.button == 0}
+      on.keyup={if event.key == " " and game.is_walking { event.prevent_default() }}
+      on.click={click(event.click_count)}
     >
       {label()}
       <span class="fuse" style.width="{@beats_left * 100 / doorstep_beats}%"></span>
