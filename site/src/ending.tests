@@ -85,6 +85,13 @@ test "a link, or a reload, brings back the same carol" {
   expect tab.texts(css("hgroup p")) == title
 }
 
+test "a reload keeps the carol that was being studied before its walk" {
+  tab = open_tab("/")
+  title = tab.texts(css("hgroup p"))
+  tab.reload()
+  expect tab.texts(css("hgroup p")) == title
+}
+
 test "an address that names no carol gets a new one" {
   tab = open_tab(
     each("/?carol=0", "/?carol=100000", "/?carol=holly", "/?carol=-99999999999999999999")
