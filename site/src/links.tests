@@ -3,10 +3,12 @@
 // the new answer: undo the change, or give the new carols numbers that weren't in use.
 import codec
 import sha256 { sha256 }
-import test_tabs { css, open_tab }
+import test_tabs { BrowserTab, css, open_tab }
 import ./carol { Number, compose, highest_pitch }
 import ./music { pitch_name }
+import ./playing { QuietSpeaker }
 import ./score { Tally, best_route }
+import ./speaker { Speaker }
 import ./transcript { transcript }
 
 // One fingerprint for `count` carols, whose numbers are `step` apart.
@@ -68,4 +70,20 @@ test "a link opens the carol that's pinned here" with test_tabs {
       expect tab.count(css("{card} .breath[d^='M {phrase.notes[0].start} ']")) == 1
     }
   }
+}
+
+test "the address always names the carol on the page" with test_tabs, Speaker = QuietSpeaker {} {
+  set_time_limit(120s)
+  tab = open_tab(each("/", "/?carol=9", "/?carol=0", "/?carol=100000", "/?carol=holly"))
+  for step in ["Start singing", "New carol", "New carol", "Start singing", "Start over"] {
+    expect is_in_the_address(tab)
+    tab.click(step)
+  }
+
+  always(() => is_in_the_address(tab), () => tab.run_random_steps(20))
+}
+
+fn is_in_the_address(tab: BrowserTab) -> Bool {
+  (_, number) = tab.texts(css("hgroup p")).join("").cut_text(", no. ")
+  number is some(shown) and tab.address() == "/?carol={shown}"
 }
