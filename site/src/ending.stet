@@ -16,7 +16,7 @@ fn headline(verdict: Verdict) -> Text {
   "{name} can’t carry the last verse alone."
 }
 
-// The address has named this carol since its walk began.
+// The address always names the carol.
 fn copy_link() {
   is_copied = await Clipboard.write(window.location.href)
   toasts.show(

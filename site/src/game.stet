@@ -67,14 +67,10 @@ pub fn start_over() {
 
 pub fn compose_another() {
   @song = compose(random_number())
-  name_carol_in_address()
   start_over()
 }
 
-fn name_carol_in_address() { router.replace("?carol={@song.number}") }
-
 pub fn walk_on() {
-  if @motion == :waiting { name_carol_in_address() }
   Speaker.wake()
   @motion = :walking
 }
@@ -128,6 +124,12 @@ task keep_time {
 
     @walk.advance()
   }
+}
+
+task name_carol_in_address {
+  restart on @song.number
+
+  router.replace("?carol={@song.number}")
 }
 
 task hush_when_muted {
