@@ -42,3 +42,24 @@ test "the note that only Pip can reach isn't heard once Pip is indoors" {
   wait(540ms * 32 - 100ms)
   expect lead_notes()[before - 1..].map(it => it.1.pitch)[13..16] == [62, 76, 74]
 }
+
+test "a hum stops when its singer is sent in" {
+  tab = start()
+  tab.click("Hurry on")
+  hushes = Speaker.hush.calls.size
+  tab.click("Send Bram in")
+  expect Speaker.hush.calls.size == hushes + 1
+}
+
+test "a long note that a pause or a mute cut off is taken up again" {
+  tab = start()
+  key = each("p", "m")
+
+  // The first line ends on a note of two beats. This breaks into the second, or just before it.
+  wait(if key == "p" { 540ms * 7 + 50ms } else { 540ms * 7 - 50ms })
+  tab.press(key)
+  before = lead_notes().size
+  tab.press(key)
+  wait(100ms)
+  expect lead_notes()[before..].map(it => (it.1.pitch, it.1.beats)) == [(70, 0.55)]
+}
