@@ -1,14 +1,16 @@
-// Records a whole walk, with each singer on a track of their own, and compares the samples with
+// Records a walk, with each singer on a track of their own, and compares the samples with
 // what the page drew. listen.py puts this ahead of the page's code. Times are in seconds.
 "use strict";
 
 const sampleRate = 16000;
 const singerCount = 8;
 const paces = { Amble: { walking: 0.66, door: 1.3 }, Stride: { walking: 0.44, door: 0.48 } };
-const paceName = new URLSearchParams(location.search).get("pace");
+const query = new URLSearchParams(location.search);
+const paceName = query.get("pace");
+const isInterrupted = query.has("interrupted");
 const pace = paces[paceName];
 const verseToVerse = (32 + 4) * pace.walking + 16 * pace.door;
-const walkLength = 7 * verseToVerse + 32 * pace.walking + 1;
+const walkLength = isInterrupted ? 30 : 7 * verseToVerse + 32 * pace.walking + 1;
 
 // The speaker plays this far behind the picture.
 const latency = 0.06;
@@ -37,6 +39,9 @@ window.StereoPannerNode = class extends StereoPannerNode {
     this.connect(tracks, 0, Math.round(options.pan * 7 + 3.5));
   }
 };
+
+// An echo would hide how soon a note stops.
+if (isInterrupted) window.ConvolverNode = function (context) { return new GainNode(context, { gain: 0 }); };
 
 // The page's timers follow the recording, so a busy machine can't change what's heard.
 const realTimeout = setTimeout.bind(window);
@@ -75,7 +80,7 @@ const all = (selector, within = document) => [...within.querySelectorAll(selecto
 const number = (element, name) => Number(element.getAttribute(name));
 
 async function click(label) {
-  const find = () => all("button").find((button) => button.textContent === label);
+  const find = () => all("button").find((button) => (button.ariaLabel ?? button.textContent) === label);
   while (!find()) await settle();
   find().click();
   await settle();
@@ -187,11 +192,7 @@ function* faultsOf(singer, notes, track, mix) {
   if (moments(silentFrom, walkLength).some(isAudible)) yield `${singer.name} is heard from indoors`;
 }
 
-async function listen() {
-  // Painting every beat would take far longer than the recording does.
-  document.documentElement.style.display = "none";
-  await click(paceName);
-  await click("Start singing");
+async function listenToWholeWalk() {
   const hums = await walkHome();
   const sound = await recording;
   const faults = [];
@@ -205,6 +206,60 @@ async function listen() {
 
   if (noteCount < 500) faults.push("too few notes were drawn for this to show anything");
   return { heard: `${noteCount} notes`, faults: faults.slice(0, 10) };
+}
+
+// How loud one pitch is, whatever else is sounding.
+function levelAt(pitch, samples) {
+  const turn = (2 * Math.PI * 440 * 2 ** ((pitch - 69) / 12)) / sampleRate;
+  const along = (wave) => samples.reduce((sum, it, at) => sum + it * wave(turn * at), 0);
+  return Math.hypot(along(Math.cos), along(Math.sin)) / samples.length;
+}
+
+// Carol 9's first two lines each end on a note of two beats, at 70 and at 72, and Bram hums 48.
+async function listenToInterruptions() {
+  const checks = [];
+  async function check(what, pitch, isHeard) {
+    checks.push({ what, pitch, isHeard, from: now + 0.25 });
+    await playUntil(now + 0.35);
+  }
+
+  await playUntil(7 * pace.walking + 0.01);
+  await click("Pause");
+  await playUntil(now + 1);
+  const resumed = now;
+  await click("Walk on");
+  await check("a long note, once the choir walks on", 70, true);
+
+  await playUntil(resumed + 7 * pace.walking + 0.01);
+  await click("Mute");
+  await check("a note after a mute", 72, false);
+  await click("Mute");
+  await playUntil(resumed + 8 * pace.walking + 0.01);
+  await check("a long note, once the mute is off", 72, true);
+
+  await click("Hurry on");
+  await check("a hum", 48, true);
+  await click("Pause");
+  await check("a hum after a pause", 48, false);
+  await click("Walk on");
+  await check("a hum, once the choir walks on", 48, true);
+  await click("Send Bram in");
+  await check("a hum after its singer is sent in", 48, false);
+
+  resume();
+  const mix = (await recording).getChannelData(singerCount);
+  const faults = checks
+    .filter(({ pitch, isHeard, from }) => levelAt(pitch, cut(mix, from, from + 0.1)) > audible / 2 !== isHeard)
+    .map(({ what, isHeard }) => `${what} ${isHeard ? "isn't heard" : "is still heard"}`);
+  return { heard: `${checks.length} moments`, faults };
+}
+
+async function listen() {
+  // Painting every beat would take far longer than the recording does.
+  document.documentElement.style.display = "none";
+  await click(paceName);
+  await click("Start singing");
+  return isInterrupted ? listenToInterruptions() : listenToWholeWalk();
 }
 
 listen()

@@ -1,5 +1,5 @@
 #!/usr/bin/env python3
-"""Plays whole walks on the built page in Chromium, and checks the sound that comes out.
+"""Plays walks on the built page in Chromium, and checks the sound that comes out.
 
 This only serves the page with ear.js in it, which does the listening and reports what it found.
 """
@@ -16,7 +16,7 @@ from pathlib import Path
 from urllib.parse import unquote
 
 # The fastest pace has the shortest notes. The slowest shows that lengths follow the pace.
-WALKS = ["carol=3&pace=Stride", "carol=9&pace=Amble"]
+WALKS = ["carol=3&pace=Stride", "carol=9&pace=Amble", "carol=9&pace=Amble&interrupted"]
 SECONDS_ALLOWED = 240
 
 site = Path(os.environ["SITE"])
