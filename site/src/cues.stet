@@ -1,6 +1,6 @@
 // What's to be heard on each beat of the walk.
 import ./carol { Carol }
-import ./music { Chord, octave, ticks_per_beat, tone_of }
+import ./music { Chord, Note, octave, ticks_per_beat, tone_of }
 import ./rendition { Step, Sung }
 import ./singers { Caroler, Singer }
 import ./vowels { Vowel, vowel_in }
@@ -19,14 +19,14 @@ const breath_gap = 0.45
 
 const lowest_bell = 67
 
-pub fn on_beat(song: Carol, walk: Walk, steps: [Step]) -> List<Cue> {
-  // In a verse, the voices are those of the steps that begin on this beat. At a door only the
+pub fn on_beat(song: Carol, walk: Walk, steps: [Step], after_hush: Bool = false) -> List<Cue> {
+  // In a verse, the voices are those of the steps that are due on this beat. At a door only the
   // holder hums, within their range. At other times nobody sings.
-  claim if walk.stage == :singing { is_all_heard(steps, walk.beat, result) }
+  claim if walk.stage == :singing { is_all_heard(steps, walk.beat, after_hush, result) }
   claim every cue in result {
     if cue.sound is :voice(tone) {
       match walk.stage {
-        :singing => is_called_for(tone, steps, walk.beat)
+        :singing => is_called_for(tone, steps, walk.beat, after_hush)
         :doorstep => is_in_range(tone, song.singer(walk.holder()))
         :goodnight | :finished => false
       }
@@ -36,7 +36,7 @@ pub fn on_beat(song: Carol, walk: Walk, steps: [Step]) -> List<Cue> {
   tonic = song.verses[walk.verse].tonic
   home = Chord { root: tonic, is_minor: song.mode == :minor }
   match walk.stage {
-    :singing => [Cue { sound: :footstep }] + voices(steps, walk.beat)
+    :singing => [Cue { sound: :footstep }] + voices(steps, walk.beat, after_hush)
     :doorstep => at_door(song, walk, home)
 
     // The bells spell out the next verse's dominant, which leads the ear into its key.
@@ -45,21 +45,28 @@ pub fn on_beat(song: Carol, walk: Walk, steps: [Step]) -> List<Cue> {
   }
 }
 
-fn voices(steps: [Step], beat: Int) -> List<Cue> {
-  claim is_all_heard(steps, beat, result)
+fn voices(steps: [Step], beat: Int, after_hush: Bool = false) -> List<Cue> {
+  claim is_all_heard(steps, beat, after_hush, result)
   claim every cue in result {
-    cue.sound is :voice(tone) and is_called_for(tone, steps, beat)
+    cue.sound is :voice(tone) and is_called_for(tone, steps, beat, after_hush)
   }
 
   var cues = List<Cue>()
+  first_tick = beat * ticks_per_beat
   for step in steps {
-    if step.note.start / ticks_per_beat != beat { continue }
-    written = in_beats(step.note.ticks)
+    start = if after_hush and step.note.sounds_at(first_tick) {
+      first_tick
+    } else {
+      step.note.start
+    }
+
+    if start / ticks_per_beat != beat { continue }
+    written = in_beats(step.note.start + step.note.ticks - start)
     beats = if step.ends_phrase { written - min(breath_gap, written / 2.0) } else { written }
     vowel = vowel_in(step.note.syllable)
     for sung in step.voices {
       tone = Tone { who: sung.singer.who, pitch: sung.pitch, vowel, beats, is_lead: sung.is_melody }
-      cues.push(Cue { sound: :voice(tone), delay: in_beats(step.note.start % ticks_per_beat) })
+      cues.push(Cue { sound: :voice(tone), delay: in_beats(start % ticks_per_beat) })
     }
   }
 
@@ -93,9 +100,16 @@ fn bell(chord: Chord, rung: Int) -> Cue {
 
 fn in_beats(ticks: Int) -> F64 { F64(ticks) / F64(ticks_per_beat) }
 
-spec fn is_all_heard(steps: [Step], beat: Int, cues: [Cue]) -> Bool {
+// A note is due on the beat that it begins in. If a hush has cut it off, the rest of it is due
+// again.
+spec fn is_due(note: Note, beat: Int, after_hush: Bool) -> Bool {
+  note.start / ticks_per_beat == beat
+    or (after_hush and note.start < beat * ticks_per_beat < note.start + note.ticks)
+}
+
+spec fn is_all_heard(steps: [Step], beat: Int, after_hush: Bool, cues: [Cue]) -> Bool {
   every step in steps {
-    if step.note.start / ticks_per_beat == beat {
+    if is_due(step.note, beat, after_hush) {
       every sung in step.voices {
         any cue in cues { cue.sound is :voice(tone) and plays(tone, sung) }
       }
@@ -103,9 +117,9 @@ spec fn is_all_heard(steps: [Step], beat: Int, cues: [Cue]) -> Bool {
   }
 }
 
-spec fn is_called_for(tone: Tone, steps: [Step], beat: Int) -> Bool {
+spec fn is_called_for(tone: Tone, steps: [Step], beat: Int, after_hush: Bool) -> Bool {
   any step in steps {
-    step.note.start / ticks_per_beat == beat and any sung in step.voices { plays(tone, sung) }
+    is_due(step.note, beat, after_hush) and any sung in step.voices { plays(tone, sung) }
   }
 }
 

@@ -1,6 +1,5 @@
 import ./carol { Number, compose }
 import ./helpers { singer }
-import ./music { Note }
 import ./rendition { render }
 
 test "half a beat at the end of a phrase is long enough to sing" {

@@ -20,6 +20,9 @@ var is_offbeat = false
 // A press or a hurry cuts a beat short, and changing this starts the next one at once.
 var interruptions = 0
 
+// Whether the sound has been cut off since the last beat was played.
+var was_hushed = false
+
 pub live is_walking = @motion == :walking and @walk.stage != :finished
 pub live is_at_door = @is_walking and @walk.stage == :doorstep
 
@@ -58,8 +61,13 @@ fn linked_number() -> Number? { Number.of(try (try router.query("carol")).to_int
 
 fn random_number() -> Number { 1 + Random.below(highest_number) }
 
-pub fn start_over() {
+fn hush() {
   Speaker.hush()
+  @was_hushed = true
+}
+
+pub fn start_over() {
+  hush()
   @walk = Walk()
   @motion = :waiting
   @attempt += 1
@@ -77,7 +85,7 @@ pub fn walk_on() {
 
 pub fn pause() {
   if not @is_walking { return }
-  Speaker.hush()
+  hush()
   @motion = :paused
 }
 
@@ -88,6 +96,7 @@ pub fn press() {
 
 pub fn send_holder_in() {
   if not @is_at_door { return }
+  hush()
   @walk.press()
   @interruptions += 1
 }
@@ -95,7 +104,7 @@ pub fn send_holder_in() {
 // Skips the rest of the verse. It counts just as if it had been sung.
 pub fn hurry() {
   if not @is_walking or @walk.stage != :singing { return }
-  Speaker.hush()
+  hush()
   while @walk.stage == :singing { @walk.advance() }
   @interruptions += 1
 }
@@ -108,7 +117,8 @@ task keep_time {
   var due = Clock.monotonic()
   loop {
     if not preferences.is_muted {
-      Speaker.play(cues.on_beat(@song, @walk, @steps), @beat_length)
+      Speaker.play(cues.on_beat(@song, @walk, @steps, after_hush: @was_hushed), @beat_length)
+      @was_hushed = false
     }
 
     if @walk.stage == :finished { return }
@@ -135,7 +145,7 @@ task name_carol_in_address {
 task hush_when_muted {
   run while preferences.is_muted
 
-  Speaker.hush()
+  hush()
 }
 
 // Nobody should be sent home while the player is looking at another tab.
