@@ -1,4 +1,4 @@
-import test_tabs { BrowserTab, css, open_tab, wait }
+import test_tabs { BrowserTab, becomes_true, css, open_tab, wait }
 import ./carol { Carol, Number, compose }
 import ./helpers { losses_of_every_choir }
 import ./playing { QuietSpeaker, holder, send_in, start }
@@ -133,4 +133,13 @@ test "at every door, the chart has what was lost and the least that would be" {
     tab.click("Send {holder(tab)} in")
     wait(540ms * 4 + 50ms)
   }
+}
+
+test "once the last door is behind, the chart doesn't offer to try anyone out" {
+  tab = start()
+  send_in(tab, ["Hugh", "Maud", "Nell", "Pip", "Bram", "Otto"])
+  tab.click("Hurry on")
+  expect becomes_true(13s, () => holder(tab) == "Edie")
+  tab.click("Send Edie in")
+  expect advice(tab) == "There are no more doors."
 }
