@@ -143,3 +143,32 @@ test "once the last door is behind, the chart doesn't offer to try anyone out" {
   tab.click("Send Edie in")
   expect advice(tab) == "There are no more doors."
 }
+
+// If the chart says to point at a singer, then pointing at any who's still out has to answer.
+fn try_the_offer(tab: BrowserTab) {
+  tab.hover(css("h1"))
+  if not advice(tab).contains("Point at a singer") { return }
+  for name in tab.texts(css(".range:enabled .title")) {
+    tab.hover(css(".range[aria-label^='{name},']"))
+    expect advice(tab).starts_with("Without {name}, ")
+  }
+}
+
+test "at every stage of a walk, the chart offers only what it can do" {
+  set_time_limit(120s)
+  tab = start()
+  expect advice(tab).contains("Point at a singer")
+  for name in ["Hugh", "Maud", "Nell", "Pip", "Bram", "Otto", "Edie"] {
+    try_the_offer(tab)
+    tab.click("Hurry on")
+    try_the_offer(tab)
+    expect becomes_true(13s, () => holder(tab) == name)
+    tab.click("Send {name} in")
+    try_the_offer(tab)
+    wait(540ms * 4 + 50ms)
+  }
+
+  try_the_offer(tab)
+  tab.click("Hurry on")
+  try_the_offer(tab)
+}
