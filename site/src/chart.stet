@@ -39,8 +39,8 @@ fn summary() -> Text {
   match @tried {
     some(who) if @lost_ahead > 0 => "Without {who.title}, {loss} would be lost."
     some(who) => "Without {who.title}, each verse ahead is still in reach."
-    none if @forecasts.is_empty() => "There are no more doors."
     none if @lost_ahead > 0 => "From here, {loss} will be lost."
+    none if @outside.size == 1 => "There are no more doors."
     none => "Each verse ahead is in reach. Point at a singer to try it without them."
   }
 }
