@@ -69,6 +69,12 @@ pub fn Walk.press(edit self) {
     identical(self, old self)
   }
 
+  // The others keep their order, and the lantern goes to the next of them.
+  claim if old @stage == :doorstep {
+    @outside == old @outside[..@lantern] + old @outside[@lantern + 1..]
+      and @holder() == old @outside[(@lantern + 1) % @outside.size]
+  }
+
   if @stage != :doorstep { return }
   @indoors.push(@outside.remove(@lantern))
 
@@ -90,6 +96,11 @@ pub fn Walk.advance(edit self) {
     @outside == old @outside and @lantern == (old @lantern + 1) % @outside.size
   }
 
+  // Whoever is said to have the lantern last is the one who goes in, if nobody presses.
+  claim if old @stage == :doorstep {
+    old @last_holder() == if is_out_of_time { old @holder() } else { @last_holder() }
+  }
+
   // A stage runs for its full count of beats, and then gives way to another.
   claim if old @beat + 1 < beats_in(old @stage) {
     @stage == old @stage and @beat == old @beat + 1
@@ -97,8 +108,12 @@ pub fn Walk.advance(edit self) {
     @beat == 0 and (@stage != old @stage or @stage == :finished)
   }
 
-  // No door is walked past.
-  claim if @verse != old @verse { old @stage == :goodnight and @verse == old @verse + 1 }
+  // No door is walked past, no verse goes unsung, and a walk that has ended stays so.
+  claim if @verse != old @verse {
+    old @stage == :goodnight and @stage == :singing and @verse == old @verse + 1
+  }
+
+  claim if old @stage == :finished { identical(self, old self) }
 
   is_last_beat = @beat == beats_in(@stage) - 1
   match @stage {
