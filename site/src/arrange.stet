@@ -10,6 +10,7 @@ pub fn arrange(notes: [Note], singers: [Singer]) -> Sheet {
 
   // The melody is sung just as it was planned, and no other sharing of it loses fewer notes.
   claim follows(result, relay.plan(notes, singers))
+  claim result.lost() == relay.gaps(relay.plan(notes, singers))
 
   // A note of the melody is lost only if nobody could take it, even by giving up all their harmony.
   claim every at in 0..notes.size { is_covered_or_unsingable(result, at) }
@@ -25,6 +26,7 @@ pub fn arrange(notes: [Note], singers: [Singer]) -> Sheet {
   var sheet = cover_melody(notes, singers, leads)
   add_harmony(edit sheet)
   prove follows(sheet, leads)
+  prove every at in 0..notes.size { sheet.lead(at) == leads[at] }
   prove every at in 0..notes.size { is_covered_or_unsingable(sheet, at) } by {
     best_leaves_no_room(sheet, leads, at)
   }

@@ -29,11 +29,25 @@ pub data Carol {
   verses: List<Verse>,
 }
 
-pub fn Carol.singer(self, who: Caroler) -> Singer { @singers[Int(who)] }
+pub fn Carol.singer(self, who: Caroler) -> Singer {
+  claim if is_full_cast(@singers) { result.who == who and @singers.has(result) }
 
-pub fn Carol.choir(self, members: [Caroler]) -> List<Singer> { members.map(who => @singer(who)) }
+  @singers[Int(who)]
+}
+
+pub fn Carol.choir(self, members: [Caroler]) -> List<Singer> {
+  claim if is_full_cast(@singers) {
+    result.map(it => it.who) == members and every singer in result { @singers.has(singer) }
+  }
+
+  members.map(who => @singer(who))
+}
+
+spec fn is_full_cast(singers: [Singer]) -> Bool { singers.map(it => it.who) == Caroler.all }
 
 pub fn compose(number: Number) -> Carol {
+  claim is_full_cast(result.singers) and result.verses.size == verse_count
+
   // A carol depends on nothing but its number, and on no draw that a later Stet may change.
   claim never uses Random
   claim never uses Clock

@@ -1,7 +1,9 @@
 // How well a verse goes with a given choir, and the best that a whole walk could go.
 import ./arrange { arrange }
 import ./carol { Carol }
-import ./music { Verse }
+import ./music { Phrase, Verse }
+import ./relay
+import ./sheet { Sheet }
 import ./singers { Caroler, Singer }
 
 part proofs/score
@@ -13,9 +15,11 @@ pub fn Tally.plus(self, other: Tally) -> Tally {
 }
 
 pub fn tally(verse: Verse, choir: [Singer]) -> Tally {
-  claim result.lost >= 0
+  // It counts just the notes that go unsung when the verse is rendered.
+  claim result.lost == relay.lost_notes(verse, choir).count(it => it)
 
   sheets = verse.phrases.map(phrase => arrange(phrase.notes, choir))
+  proof losses_add_up(verse.phrases, sheets, choir)
   Tally { lost: sheets.sum(it => it.lost()), full_chords: sheets.sum(it => it.full_chords()) }
 }
 

@@ -56,7 +56,11 @@ pub fn Sheet.new(notes: [Note], singers: [Singer]) -> Sheet {
 }
 
 // The voice that has the melody on this note, if any does.
-pub fn Sheet.lead(self, at: Int) -> Int? { @parts.find_where(line => line[at] == :melody) }
+pub fn Sheet.lead(self, at: Int) -> Int? {
+  require 0 <= at < @notes.size
+
+  @parts.find_where(line => line[at] == :melody)
+}
 
 // The pitch that a voice sings on this note, or none if it rests.
 pub fn Sheet.pitch(self, voice: Int, at: Int) -> Int? {

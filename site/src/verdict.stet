@@ -18,6 +18,10 @@ pub fn judge(song: Carol, order: [Caroler]) -> Verdict {
   }
 
   claim if is_finished { result.solo == score.tally_for(song, [result.soloist]) }
+
+  // The second star goes to just those walks that lose no note.
+  claim if is_finished { result.is_tune_whole() == (walked.lost == 0) }
+
   claim score.is_best(result.best, song, Caroler.all)
 
   // The third star goes to just those walks that lose no note, and that no other walk beats.
