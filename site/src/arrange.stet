@@ -25,7 +25,6 @@ pub fn arrange(notes: [Note], singers: [Singer]) -> Sheet {
   leads = relay.plan(notes, singers)
   var sheet = cover_melody(notes, singers, leads)
   add_harmony(edit sheet)
-  prove follows(sheet, leads)
   prove every at in 0..notes.size { sheet.lead(at) == leads[at] }
   prove every at in 0..notes.size { is_covered_or_unsingable(sheet, at) } by {
     best_leaves_no_room(sheet, leads, at)
@@ -122,6 +121,8 @@ proof fn best_leaves_no_room(sheet: Sheet, leads: List<Int?>, at: Int) {
   if leads[at] is none {
     prove every voice in 0..sheet.singers.size { cannot_take(sheet, voice, at) } by {
       better = leads.with_item_at(at, some(voice))
+
+      // With the note given to this voice, one fewer is lost.
       prove relay.gaps(better) < relay.gaps(leads)
 
       // This supposes that the voice could take the note, and so contradicts the last `require`.

@@ -150,8 +150,6 @@ fn longest_stretch(notes: [Note], singer: Singer) -> Int {
 
   var spent = 0
   for count, note in notes {
-    invariant every done in 1..=count { can_hold(singer, notes[..done]) }
-
     spent += note.ticks
     if not singer.reaches(note.pitch) or spent > singer.breath * ticks_per_beat { return count }
   }

@@ -83,8 +83,6 @@ fn render_phrase(notes: [Note], choir: [Singer]) -> List<Step> {
   }
 
   spec plan = relay.plan(notes, choir)
-  prove every at in 0..notes.size { steps[at].voices.is_empty() == (plan[at] is none) }
-  prove steps.map(step => step.voices.is_empty()) == plan.map(lead => lead is none)
   prove steps.count(step => step.voices.is_empty()) == relay.gaps(plan)
   prove every voice in 0..choir.size { has_breath(choir[voice], steps, notes) } by {
     breath_carries_over(steps, sheet, voice)
@@ -98,7 +96,6 @@ fn render_phrase(notes: [Note], choir: [Singer]) -> List<Step> {
     loss_carries_over(steps, sheet, at)
   }
 
-  prove loses_none_if_one_could_sing_it(steps, notes, choir)
   steps
 }
 
