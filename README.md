@@ -17,18 +17,35 @@ on four cores.
 
 It's written in Stet, whose pages are experimental. It has been tried only in Chromium.
 
+## Open questions
+
+The figures are from every 97th carol, 1,000 in all.
+
+1. **Should the choir complete every chord that it could?** The spec says that they share out the
+   chords "as best they can". The melody is shared as well as it can be, but chords are filled
+   greedily. In 45% of carols, the best walk could have had more full chords with the same singers
+   on the melody, usually by one or two: carol 9 has 165, and could have 166. The ending still says
+   "It couldn't have been sung better". A full search would raise the third star's target on links
+   that have been shared, so it's been left.
+2. **Should the chart warn when the verses ahead can't all be kept?** It judges each by itself. In
+   15% of carols, it somewhere says that each is "still in reach" of a choice after which some note
+   must be lost, as with Tom at carol 7's first door. That's under 1% of the times that it says so
+   on a walk that could still be whole. A warning would be exact, and would give away more of the
+   puzzle, so the help only says to take care.
+
 ## Playing
 
 - At a door, press the big button or **Space** to send in whoever has the lantern. You have sixteen
-  beats. **P** pauses, **H** hurries to the end of a verse, and **M** mutes.
+  beats, and a press counts as it goes down.
+- **P** pauses, **H** hurries to the end of a verse, and **M** mutes.
 - The chart has each singer's range beside all eight verses. Point at a singer, or tap them, to see
   which notes would be lost without them. At a door it does that for whoever has the lantern.
 - A verse is "in reach" if some choir of its size could still sing it all. Each verse is judged by
   itself, so two may be in reach and yet need more voices than you can keep.
 - There's a star for a whole solo, a second for losing no note in any verse, and a third for doing
   that with as many full chords as any order of leaving gets.
-- A carol's number is in the address, as in `?carol=9`, so a link gives a friend the same puzzle.
-  The pace and the mute are remembered. A walk isn't, so a reload goes back to its start.
+- A carol's number is always in the address, as in `?carol=9`, so a link or a bookmark gives the same
+  puzzle. The pace and the mute are remembered. A walk isn't, so a reload goes back to its start.
 
 ## The rules, and what's proved
 
@@ -36,8 +53,9 @@ These are proved for every tune, every choir and every run of presses. A proof s
 call that panics or never ends.
 
 - **Exactly one singer leaves at each door.** A press there sends in the lantern holder, and a press
-  anywhere else changes nothing. If nobody presses, the last holder goes. No door is skipped, nobody
-  leaves twice, and the walk ends with one singer out. (`walk.stet`)
+  anywhere else changes nothing. If nobody presses, the last holder goes, and that's who was
+  foretold. The lantern goes down the line in order. No door or verse is skipped, nobody leaves
+  twice, and the walk ends with one singer out. (`walk.stet`)
 - **A verse is sung as it's written.** Every note comes in its turn, and is either lost or has
   exactly one singer on the melody. Only the choir sings, and nobody has two notes at once.
   (`rendition.stet`)
@@ -51,14 +69,17 @@ call that panics or never ends.
 - **No other way of sharing a phrase's melody would lose fewer notes.** (`relay.stet`,
   `rendition.stet`)
 - **On each beat of a verse, the speaker's cues have the voices that begin on it,** at their own
-  pitches, and no others. When each starts within the beat, and how long it lasts, are only tested.
-  (`cues.stet`)
+  pitches. After a pause or a mute they also have the rest of a long note, and they never have any
+  other. When each starts within the beat, how long it lasts, and that none is doubled, are only
+  tested. (`cues.stet`)
 - **A forecast is exact.** Given enough singers, some choir of the verse's size would lose just the
   notes that it marks, and none would lose fewer. (`outlook.stet`, `rendition.stet`)
 - **The best way home is the best.** No order of leaving loses fewer notes, or as few with more
-  full chords. A walk gets the third star exactly when it loses no note and no order beats it. Both
-  go by each verse's tally, and that a tally counts what's sung is only tested. (`score.stet`,
-  `verdict.stet`)
+  full chords. A walk gets the second star exactly when it loses no note, and the third when no
+  order beats it either. The notes that are counted as lost are just those that go unsung. That the
+  chords that are counted as full are so is only tested. (`score.stet`, `verdict.stet`)
+- **A carol has eight verses and all eight singers,** and a name finds that singer's own voice.
+  (`carol.stet`)
 - **Composing reads no clock and no outside randomness,** and never calls `Rng.choice`, `between`
   or `chance`, whose answers a later Stet may change. (`carol.stet`, `draws.stet`)
 
@@ -74,11 +95,13 @@ These are only tested.
   sample, and slow/every_carol.stet tries them all.
 - **What's heard is what's drawn, and everyone breathes between phrases.** site/test/listen.py
   records two whole walks in Chromium, with a track for each singer. It measures each note's pitch
-  to the nearest semitone, and its start and end to within a tenth of a second. It doesn't judge
-  the timbre, the balance, the bells or the footsteps, or listen to a press, a pause or a mute.
-- Harmony is sung at all, and whatever is sung belongs to the chord. Chords are filled greedily, so
-  a cleverer choir might sometimes complete more of them.
-- The counts, the first two stars, and who is said to go in if nobody presses.
+  to the nearest semitone, and its start and end to within a tenth of a second. It also listens to
+  a press, a pause and a mute, and game.tests compares the cues with the picture through random runs
+  of those. Nothing judges the timbre, the balance, the bells or the footsteps. A note that's
+  sounding when the pace changes keeps its length, and after a mute the sound is back on the next
+  beat.
+- Harmony is sung at all, whatever is sung belongs to the chord, and each holder hums at a door.
+- The first star, and the counts that the ending shows.
 - That the page gives the rules the right singers and presses, and draws what they decided.
 
 The relay, the forecasts and the best way home are also compared with plain searches on real
