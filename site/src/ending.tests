@@ -4,8 +4,8 @@ import ./speaker { Speaker }
 
 with test_tabs, Speaker = QuietSpeaker {}
 
-fn finish(order: [Str]) -> BrowserTab {
-  tab = start()
+fn finish(order: [Str], carol: Int = 9) -> BrowserTab {
+  tab = start(carol)
   send_in(tab, order)
   tab.click("Hurry on")
   tab
@@ -25,6 +25,17 @@ test "a whole tune with thinner chords earns two stars" {
   tab = finish(["Edie", "Hugh", "Maud", "Pip", "Bram", "Otto", "Nell"])
   expect tab.is_visible("Tom brings it home, and not a note was dropped.")
   expect earned(tab) == ["The solo", "The whole tune"]
+}
+
+test "the third star goes to the walk whose singers can complete the most chords" {
+  thinner = finish(["Otto", "Hugh", "Maud", "Edie", "Bram", "Tom", "Nell"], carol: 63_954)
+  expect thinner.texts(css(".ending .figure"))[2] == "165 full chords; the best walk has 168"
+  expect earned(thinner) == ["The solo", "The whole tune"]
+  thinner.close()
+
+  fullest = finish(["Otto", "Hugh", "Maud", "Nell", "Bram", "Tom", "Edie"], carol: 63_954)
+  expect fullest.texts(css(".ending .figure"))[2] == "168 full chords; the best walk has 168"
+  expect earned(fullest).size == 3
 }
 
 test "a note lost on the way leaves only the solo's star" {

@@ -19,8 +19,8 @@ pub QuietSpeaker is Speaker {
   fn hush(self) {}
 }
 
-pub fn start() -> BrowserTab {
-  tab = open_tab("/?carol=9")
+pub fn start(carol: Int = 9) -> BrowserTab {
+  tab = open_tab("/?carol={carol}")
   tab.click("Start singing")
   tab
 }

@@ -90,3 +90,18 @@ test "a tally counts what's sung" (number: Number, absent: List<Caroler>) {
       == Tally { lost: tones.count(it => it == 0), full_chords: tones.count(it => it == 3) }
   }
 }
+
+// How each verse goes, if they go in in this order.
+fn verse_by_verse(number: Number, order: [Caroler]) -> List<Tally> {
+  song = compose(number)
+  List.filled_by(order.size + 1, verse => {
+    tally_for(song, Caroler.all.filter(who => not order[..verse].has(who)))
+  })
+}
+
+test "a small choir completes every chord that it can" {
+  expect verse_by_verse(93_227, [:bram, :otto, :hugh, :tom, :maud])[5] == Tally { full_chords: 27 }
+  expect verse_by_verse(1, [:bram, :hugh, :edie, :nell])[4] == Tally { full_chords: 28 }
+  expect verse_by_verse(9, [:hugh, :maud, :nell, :pip, :bram, :otto, :edie])
+    == [28, 28, 28, 28, 28, 26, 0, 0].map(full_chords => Tally { full_chords })
+}
