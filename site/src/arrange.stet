@@ -22,6 +22,11 @@ pub fn arrange(notes: [Note], singers: [Singer]) -> Sheet {
     }
   }
 
+  // Around that melody, no harmony that the singers' ranges and breath allow has more full chords.
+  claim every other: Sheet {
+    if has_same_melody(other, result) { other.full_from(0) <= result.full_from(0) }
+  }
+
   leads = relay.plan(notes, singers)
   var sheet = cover_melody(notes, singers, leads)
   add_harmony(edit sheet)

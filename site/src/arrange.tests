@@ -112,3 +112,77 @@ test "no sharing of a real phrase loses fewer notes, in a choir of any size" (
     }
   }
 }
+
+// Every way to give each of these tones to a different voice that isn't singing yet.
+fn groups_for(tones: [Int], singers: [Singer], singing: [Int]) -> List<List<Int>> {
+  tone = tones.first() else return [singing.list()]
+  var groups = List<List<Int>>()
+  for voice, it in singers {
+    is_in_range = it.lowest + (tone - it.lowest).floor_mod(12) <= it.highest
+    if is_in_range and not singing.has(voice) {
+      groups.append(groups_for(tones[1..], singers, singing + [voice]))
+    }
+  }
+
+  groups
+}
+
+// Tries leaving each note bare, and every way to complete it. `ways` has the most full chords so
+// far, for each amount of breath that the voices may have spent.
+fn most_full_chords(notes: [Note], singers: [Singer]) -> Int {
+  var ways = Map<List<Int>, Int>()
+  ways[List.filled(singers.size, 0)] = 0
+  for at, lead in relay.plan(notes, singers) {
+    note = notes[at]
+    var choices: List<(List<Int>, Int)> = [([], 0)]
+    if lead is some(voice) {
+      missing = note.chord.tones().filter(tone => tone != note.pitch % 12)
+      choices = [([voice], 0)] + groups_for(missing, singers, [voice]).map(group => (group, 1))
+    }
+
+    var next = Map<List<Int>, Int>()
+    for spent, count in ways {
+      for (group, gain) in choices {
+        if group.any(voice => spent[voice] + note.ticks > singers[voice].breath * 2) { continue }
+        var after = List.filled(singers.size, 0)
+        for voice in group { after[voice] = spent[voice] + note.ticks }
+        edit most = next.get_or_insert(after, 0)
+        most = max(most, count + gain)
+      }
+    }
+
+    ways = next
+  }
+
+  ways.values().max() else panic("the melody can always be sung bare")
+}
+
+// Some of these ranges lack a tone or two, and some of these notes aren't in their chord.
+type Pitch = Int where 0 <= it <= 13
+
+test "no other harmony around the melody has more full chords" (
+  tune: [(Pitch, Ticks, Pitch); 7],
+  voices: [(Pitch, Pitch, Breath); 5],
+) {
+  notes = tune.map(((pitch, ticks, root)) => Note { start: 0, ticks, pitch, chord: Chord { root } })
+  singers = voices.map(((lowest, span, breath)) => singer(:tom, lowest, lowest + span, breath))
+  for size in 0..=singers.size {
+    choir = singers[..size]
+    expect arrange(notes, choir).full_chords() == most_full_chords(notes, choir)
+  }
+}
+
+test "no harmony for a real phrase has more full chords, in a choir of any size" (
+  number: Number,
+  seed: u32,
+) {
+  set_time_limit(120s)
+  song = compose(number)
+  var rng = random.new(seed)
+  for at, verse in song.verses {
+    choir = rng.sample(song.singers, 8 - at)
+    for phrase in verse.phrases {
+      expect arrange(phrase.notes, choir).full_chords() == most_full_chords(phrase.notes, choir)
+    }
+  }
+}

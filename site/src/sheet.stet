@@ -87,12 +87,32 @@ pub fn Sheet.lost(self) -> Int {
 
 // How many notes have all three tones of their chord.
 pub fn Sheet.full_chords(self) -> Int {
+  claim result == @full_from(0)
+
   var count = 0
   for at, note in @notes {
+    invariant count + @full_from(at) == @full_from(0)
+
     if note.chord.tones().all(tone => @has_tone(at, tone)) { count += 1 }
   }
 
   count
+}
+
+// How many full chords there are, from this note to the end of the phrase.
+pub spec fn Sheet.full_from(self, at: Int) -> Int {
+  require 0 <= at <= @notes.size
+  decreases @notes.size - at
+
+  if at == @notes.size { 0 } else { Int(@is_full(at)) + @full_from(at + 1) }
+}
+
+pub spec fn Sheet.is_full(self, at: Int) -> Bool {
+  require 0 <= at < @notes.size
+
+  every tone in @notes[at].chord.tones() {
+    any voice in 0..@singers.size { @pitch(voice, at) is some(pitch) and tone_of(pitch) == tone }
+  }
 }
 
 // Gives the voice this part if it's free, and the rules allow it. Returns whether it did.
