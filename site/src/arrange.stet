@@ -1,9 +1,12 @@
-// Shares a phrase out among the singers. The whole melody is placed first, and the harmony gets
-// the voices and the breath that are left.
+// Shares a phrase out among the singers. The whole melody is placed first, then as many full chords
+// as will fit around it, and the rest of the harmony gets the voices and the breath that are left.
+import ./harmony { Trio }
 import ./music { Note, ticks_per_beat, tone_of }
 import ./relay
-import ./sheet { Part, Sheet }
+import ./sheet { Part, Sheet, has_same_melody, is_breathable }
 import ./singers { Singer }
+
+part proofs/arrange
 
 pub fn arrange(notes: [Note], singers: [Singer]) -> Sheet {
   claim result.notes == notes and result.singers == singers
@@ -29,7 +32,10 @@ pub fn arrange(notes: [Note], singers: [Singer]) -> Sheet {
 
   leads = relay.plan(notes, singers)
   var sheet = cover_melody(notes, singers, leads)
-  add_harmony(edit sheet)
+  complete_chords(edit sheet, harmony.plan(sheet))
+  spec planned = sheet
+  spend_spare_breath(edit sheet)
+  proof stays_full(sheet, planned, 0)
   prove every at in 0..notes.size { sheet.lead(at) == leads[at] }
   prove every at in 0..notes.size { is_covered_or_unsingable(sheet, at) } by {
     best_leaves_no_room(sheet, leads, at)
@@ -49,6 +55,7 @@ pub fn arrange(notes: [Note], singers: [Singer]) -> Sheet {
 fn cover_melody(notes: [Note], singers: [Singer], leads: [Int?]) -> Sheet {
   proved require relay.is_singable(leads, notes, singers)
   claim result.notes == notes and result.singers == singers and follows(result, leads)
+  claim is_bare(result)
 
   var sheet = Sheet(notes, singers)
   for at, lead in leads {
@@ -66,12 +73,73 @@ fn cover_melody(notes: [Note], singers: [Singer], leads: [Int?]) -> Sheet {
   sheet
 }
 
-fn add_harmony(edit sheet: Sheet) {
-  claim has_same_melody(sheet, old sheet)
+fn complete_chords(edit sheet: Sheet, plan: [Trio?]) {
+  proved require is_bare(sheet) and harmony.is_singable(plan, sheet)
+  claim has_same_melody(sheet, old sheet) and sheet.full_from(0) >= harmony.completed(plan)
 
-  // Every chord gets its missing tones before any breath is spent on doubling them.
+  for at, choice in plan {
+    invariant keeps_to(sheet, plan, old sheet)
+    invariant every done in 0..at {
+      if plan[done] is not none { sheet.is_full(done) }
+    }
+
+    invariant every voice in 0..sheet.singers.size {
+      every later in at..plan.size { sheet.parts[voice][later] is not :harmony(_) }
+    }
+
+    trio = choice else continue
+    spec before = sheet
+    proof plan_leaves_room(sheet, plan, old sheet, at)
+    complete_chord(edit sheet, at, trio)
+    prove every done in 0..at {
+      if before.is_full(done) { sheet.is_full(done) }
+    } by {
+      chord_stays_full(sheet, before, done)
+    }
+  }
+
+  proof counts_the_plan(sheet, plan, 0)
+}
+
+fn complete_chord(edit sheet: Sheet, at: Int, trio: Trio) {
+  proved require 0 <= at < sheet.notes.size and is_ready(trio, at, sheet)
+  claim adds_harmony(sheet, old sheet) and sheet.is_full(at)
+  claim every voice in 0..sheet.singers.size {
+    every near in 0..sheet.notes.size {
+      sheet.parts[voice][near] == (old sheet).parts[voice][near]
+        or (near == at and harmony.sings(voice, trio, at, old sheet))
+    }
+  }
+
+  tones = sheet.notes[at].chord.tones()
+  give_tone(edit sheet, trio.root, at, tones[0])
+  give_tone(edit sheet, trio.third, at, tones[1])
+  give_tone(edit sheet, trio.fifth, at, tones[2])
+  prove sheet.sounds(tones[0], at) and sheet.sounds(tones[1], at) and sheet.sounds(tones[2], at)
+}
+
+fn give_tone(edit sheet: Sheet, voice: Int, at: Int, tone: Int) {
+  proved require 0 <= at < sheet.notes.size and harmony.can_take(voice, tone, at, sheet)
+  proved require has_room(sheet.parts[voice], at, sheet.notes, sheet.singers[voice])
+  claim adds_harmony(sheet, old sheet)
+  claim sheet.pitch(voice, at) is some(pitch) and tone_of(pitch) == tone
+  claim every other in 0..sheet.singers.size {
+    other == voice or sheet.parts[other] == (old sheet).parts[other]
+  }
+
+  claim every near in 0..sheet.notes.size {
+    near == at or sheet.parts[voice][near] == (old sheet).parts[voice][near]
+  }
+
+  if sheet.parts[voice][at] != :melody { _ = offer_harmony(edit sheet, voice, at, [tone]) }
+}
+
+fn spend_spare_breath(edit sheet: Sheet) {
+  claim adds_harmony(sheet, old sheet)
+
+  // Every chord gets what it can of its missing tones before any breath is spent on doubling.
   for at in 0..sheet.notes.size {
-    invariant has_same_melody(sheet, old sheet)
+    invariant adds_harmony(sheet, old sheet)
 
     for tone in sheet.notes[at].chord.tones() {
       if not sheet.has_tone(at, tone) { offer_tone(edit sheet, at, tone) }
@@ -87,7 +155,7 @@ fn add_harmony(edit sheet: Sheet) {
 
 // Asks each voice in turn, so that the root, which is offered first, goes to the deepest.
 fn offer_tone(edit sheet: Sheet, at: Int, tone: Int) {
-  claim has_same_melody(sheet, old sheet)
+  claim adds_harmony(sheet, old sheet)
 
   for voice in 0..sheet.singers.size {
     if offer_harmony(edit sheet, voice, at, [tone]) { return }
@@ -96,7 +164,7 @@ fn offer_tone(edit sheet: Sheet, at: Int, tone: Int) {
 
 // Harmony lies a little low in the voice, where it won't cover the tune.
 fn offer_harmony(edit sheet: Sheet, voice: Int, at: Int, tones: [Int]) -> Bool {
-  claim has_same_melody(sheet, old sheet)
+  claim adds_harmony(sheet, old sheet)
 
   singer = sheet.singers[voice]
   pitch = singer.nearest(tones, (2 * singer.lowest + singer.highest) / 3) else return false
@@ -159,14 +227,4 @@ spec fn cannot_take(sheet: Sheet, voice: Int, at: Int) -> Bool {
         and sheet.notes[from..to].sum(note => note.ticks) > singer.breath * ticks_per_beat
     }
   }
-}
-
-spec fn has_same_melody(sheet: Sheet, other: Sheet) -> Bool {
-  sheet.notes == other.notes
-    and sheet.singers == other.singers
-    and every voice in 0..sheet.singers.size {
-      every at in 0..sheet.notes.size {
-        (sheet.parts[voice][at] == :melody) == (other.parts[voice][at] == :melody)
-      }
-    }
 }

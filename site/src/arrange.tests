@@ -25,6 +25,25 @@ test "a singer leaves the harmony, to have breath for the melody" {
   expect sheet.parts[0] == [:harmony(48), :rest, :melody, :melody]
 }
 
+test "a singer sits out a chord that can't be completed, to have breath for one that can" {
+  // Tom has only a C and Bram only an E, so the three of them are a full chord only under a G.
+  choir = [singer(:bram, 52, 52, breath: 1), singer(:tom, 60, 60), singer(:nell, 64, 77)]
+  sheet = arrange(notes_of([72, 67]), choir)
+  expect sheet.parts[0] == [:rest, :harmony(52)] and sheet.full_chords() == 1
+}
+
+test "spare breath goes to a tone that a chord lacks, and only then to doubling" {
+  // Bram's C would double the first note and the last, and is missing from the second.
+  choir = [singer(:bram, 48, 48, breath: 1), singer(:nell, 64, 77)]
+  expect arrange(notes_of([72, 64, 72, 72]), choir).parts[0]
+    == [:rest, :harmony(48), :rest, :harmony(48)]
+
+  // It's the same after a full chord. Nobody has a G for the last three.
+  trio = [singer(:bram, 48, 48, breath: 1), singer(:tom, 52, 52), singer(:nell, 64, 77)]
+  expect arrange(notes_of([67, 72, 72, 64]), trio).parts[0]
+    == [:harmony(48), :rest, :rest, :harmony(48)]
+}
+
 test "nobody sings harmony under a note that's lost" {
   sheet = arrange(notes_of([50, 80]), [singer(:bram, 43, 55), singer(:otto, 45, 57)])
   expect sheet.parts.map(line => line[1]) == [:rest, :rest]

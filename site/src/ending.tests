@@ -16,7 +16,8 @@ fn earned(tab: BrowserTab) -> List<Text> { tab.texts(css(".earned strong")) }
 test "the best way home earns every star, and lights the whole tree" {
   tab = finish(["Hugh", "Maud", "Nell", "Pip", "Bram", "Otto", "Edie"])
   expect tab.is_visible("Tom brings it home. It couldn’t have been sung better.")
-  expect tab.texts(css(".ending .figure"))[..2] == ["28 of 28 notes", "224 of 224 notes"]
+  expect tab.texts(css(".ending .figure"))
+    == ["28 of 28 notes", "224 of 224 notes", "166 full chords; the best walk has 166"]
   expect earned(tab).size == 3 and tab.count(css(".candle.lit")) == 29
   expect tab.count(css("details")) == 0
 }
@@ -68,8 +69,9 @@ test "the count of full chords is the number that were heard" {
   }
 
   full = heard.count((_, tones) => tones.size == 3)
-  expect full > 100
-  expect tab.texts(css(".ending .figure"))[2] == "{full} full chords; the best walk has 165"
+  expect full == 158
+  expect tab.texts(css(".ending .figure"))
+    == ["24 of 28 notes", "209 of 224 notes", "158 full chords; the best walk has 166"]
 }
 
 test "a walk that's left alone comes to an end, and can be walked again" {

@@ -10,8 +10,12 @@ pub data Chord { root: Int, is_minor: Bool = false }
 
 // The root, the third and the fifth, each as semitones above C.
 pub fn Chord.tones(self) -> List<Int> {
+  claim result.size == 3 and every tone in result { 0 <= tone < octave }
+  claim result[0] != result[1] and result[1] != result[2] and result[2] != result[0]
+
+  root = tone_of(@root)
   third = if @is_minor { 3 } else { 4 }
-  [tone_of(@root), tone_of(@root + third), tone_of(@root + 7)]
+  [root, tone_of(root + third), tone_of(root + 7)]
 }
 
 // A pitch without its octave.

@@ -50,6 +50,16 @@ pub spec fn is_breathable(line: [Part], notes: [Note], singer: Singer) -> Bool {
   }
 }
 
+pub spec fn has_same_melody(sheet: Sheet, other: Sheet) -> Bool {
+  sheet.notes == other.notes
+    and sheet.singers == other.singers
+    and every voice in 0..sheet.singers.size {
+      every at in 0..sheet.notes.size {
+        (sheet.parts[voice][at] == :melody) == (other.parts[voice][at] == :melody)
+      }
+    }
+}
+
 // A sheet on which everyone rests.
 pub fn Sheet.new(notes: [Note], singers: [Singer]) -> Sheet {
   Sheet { notes, singers, parts: List.filled(singers.size, List.filled(notes.size, Part.rest)) }
@@ -110,9 +120,13 @@ pub spec fn Sheet.full_from(self, at: Int) -> Int {
 pub spec fn Sheet.is_full(self, at: Int) -> Bool {
   require 0 <= at < @notes.size
 
-  every tone in @notes[at].chord.tones() {
-    any voice in 0..@singers.size { @pitch(voice, at) is some(pitch) and tone_of(pitch) == tone }
-  }
+  every tone in @notes[at].chord.tones() { @sounds(tone, at) }
+}
+
+pub spec fn Sheet.sounds(self, tone: Int, at: Int) -> Bool {
+  require 0 <= at < @notes.size
+
+  any voice in 0..@singers.size { @pitch(voice, at) is some(pitch) and tone_of(pitch) == tone }
 }
 
 // Gives the voice this part if it's free, and the rules allow it. Returns whether it did.
