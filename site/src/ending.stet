@@ -8,7 +8,7 @@ import ./verdict { Verdict, judge }
 fn headline(verdict: Verdict) -> Text {
   name = verdict.soloist.title
   if verdict.is_fullest() {
-    return "{name} brings it home. It couldn’t have been sung better."
+    return "{name} brings it home. No walk could have gone better."
   }
 
   if verdict.is_tune_whole() { return "{name} brings it home, and not a note was dropped." }

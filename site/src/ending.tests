@@ -15,7 +15,7 @@ fn earned(tab: BrowserTab) -> List<Text> { tab.texts(css(".earned strong")) }
 
 test "the best way home earns every star, and lights the whole tree" {
   tab = finish(["Hugh", "Maud", "Nell", "Pip", "Bram", "Otto", "Edie"])
-  expect tab.is_visible("Tom brings it home. It couldn’t have been sung better.")
+  expect tab.is_visible("Tom brings it home. No walk could have gone better.")
   expect tab.texts(css(".ending .figure"))
     == ["28 of 28 notes", "224 of 224 notes", "166 full chords; the best walk has 166"]
   expect earned(tab).size == 3 and tab.count(css(".candle.lit")) == 29
