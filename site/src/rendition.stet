@@ -1,6 +1,6 @@
 // A verse as a given choir sings it. The picture, the words and the sound are all drawn from this.
 import ./arrange { arrange, is_covered_or_unsingable }
-import ./music { Note, Verse, ticks_per_beat }
+import ./music { Note, Verse, ticks_per_beat, tone_of }
 import ./relay
 import ./sheet { Sheet, is_breathable }
 import ./singers { Caroler, Singer }
@@ -19,6 +19,11 @@ pub fn Step.lead(self) -> Caroler? {
   }
 
   @voices.first_where(it => it.is_melody)?.singer.who
+}
+
+// Whether the root, the third and the fifth are all sung.
+pub fn Step.is_full(self) -> Bool {
+  @note.chord.tones().all(tone => @voices.any(sung => tone_of(sung.pitch) == tone))
 }
 
 // The steps go through the verse a phrase at a time, and every phrase is well sung.
@@ -78,6 +83,7 @@ fn render_phrase(notes: [Note], choir: [Singer]) -> List<Step> {
   var steps = List<Step>()
   for at in 0..notes.size {
     invariant steps.size == at and every done in 0..at { copies(steps[done], sheet, done) }
+    invariant steps.count(step => step.is_full()) + sheet.full_from(at) == sheet.full_from(0)
 
     steps.push(step_at(sheet, at))
   }
@@ -102,6 +108,7 @@ fn render_phrase(notes: [Note], choir: [Singer]) -> List<Step> {
 fn step_at(sheet: Sheet, at: Int) -> Step {
   proved require 0 <= at < sheet.notes.size and has_no_twins(sheet.singers)
   claim keeps_the_rules(result, sheet.singers) and copies(result, sheet, at)
+  claim result.is_full() == sheet.is_full(at)
 
   note = sheet.notes[at]
   var voices = List<Sung>()
@@ -118,6 +125,7 @@ fn step_at(sheet: Sheet, at: Int) -> Step {
       if sheet.parts[done][at] != :rest {
         any sung in voices {
           sung.singer == sheet.singers[done]
+            and sheet.pitch(done, at) == sung.pitch
             and sung.is_melody == (sheet.parts[done][at] == :melody)
         }
       }
@@ -167,6 +175,7 @@ spec fn is_well_sung(steps: [Step], notes: [Note], choir: [Singer]) -> Bool {
     and loses_only_the_unsingable(steps, notes, choir)
     and loses_the_fewest(steps, notes, choir)
     and loses_none_if_one_could_sing_it(steps, notes, choir)
+    and has_the_most_full_chords(steps, notes, choir)
 }
 
 // There's a step for each note, and a breath after the last.
@@ -224,6 +233,25 @@ spec fn loses_none_if_one_could_sing_it(steps: [Step], notes: [Note], choir: [Si
     if relay.can_hold(singer, notes) {
       every step in steps { not step.voices.is_empty() }
     }
+  }
+}
+
+// No sheet that gives the melody to the same singers has more.
+spec fn has_the_most_full_chords(steps: [Step], notes: [Note], choir: [Singer]) -> Bool {
+  require steps.size == notes.size
+
+  every other: Sheet {
+    if other.notes == notes and other.singers == choir and has_melody_of(steps, other) {
+      other.full_from(0) <= steps.count(step => step.is_full())
+    }
+  }
+}
+
+spec fn has_melody_of(steps: [Step], sheet: Sheet) -> Bool {
+  require steps.size == sheet.notes.size
+
+  every voice, singer in sheet.singers {
+    every at, step in steps { leads(singer, step) == (sheet.parts[voice][at] == :melody) }
   }
 }
 

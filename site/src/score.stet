@@ -1,9 +1,8 @@
 // How well a verse goes with a given choir, and the best that a whole walk could go.
-import ./arrange { arrange }
 import ./carol { Carol }
-import ./music { Phrase, Verse }
+import ./music { Verse }
 import ./relay
-import ./sheet { Sheet }
+import ./rendition { render }
 import ./singers { Caroler, Singer }
 
 part proofs/score
@@ -17,10 +16,13 @@ pub fn Tally.plus(self, other: Tally) -> Tally {
 pub fn tally(verse: Verse, choir: [Singer]) -> Tally {
   // It counts just the notes that go unsung when the verse is rendered.
   claim result.lost == relay.lost_notes(verse, choir).count(it => it)
+  claim result.full_chords == render(verse, choir).count(step => step.is_full())
 
-  sheets = verse.phrases.map(phrase => arrange(phrase.notes, choir))
-  proof losses_add_up(verse.phrases, sheets, choir)
-  Tally { lost: sheets.sum(it => it.lost()), full_chords: sheets.sum(it => it.full_chords()) }
+  steps = render(verse, choir)
+  Tally {
+    lost: steps.count(step => step.voices.is_empty()),
+    full_chords: steps.count(step => step.is_full()),
+  }
 }
 
 // `order` is who goes in at each door.

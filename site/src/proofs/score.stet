@@ -44,19 +44,3 @@ proof fn best_of_the_best(
 
   claim is_best(best, carol, outside)
 }
-
-proof fn losses_add_up(phrases: [Phrase], sheets: [Sheet], choir: [Singer]) {
-  require sheets.size == phrases.size
-  require every at, phrase in phrases {
-    sheets[at].lost() == relay.gaps(relay.plan(phrase.notes, choir))
-  }
-
-  claim sheets.sum(it => it.lost())
-    == phrases
-      .flat_map(phrase => relay.plan(phrase.notes, choir).map(lead => lead is none))
-      .count(it => it)
-
-  if phrases.size > 0 {
-    losses_add_up(phrases[..phrases.size - 1], sheets[..sheets.size - 1], choir)
-  }
-}
