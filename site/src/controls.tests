@@ -1,5 +1,6 @@
 import test_tabs { BrowserTab, css, wait }
-import ./playing { QuietSpeaker, holder, start }
+import ./playing { QuietSpeaker, holder, outside, start }
+import ./preferences { Pace }
 import ./speaker { Speaker }
 
 with test_tabs, Speaker = QuietSpeaker {}
@@ -74,4 +75,32 @@ test "someone goes in just when a press begins on a button that names them" {
     tab.click("Start over")
     tab.click("Start singing")
   }
+}
+
+// The walk is paused on this beat of the first door, where Bram has the lantern on beat 0.
+fn paused_at_door(pace: Pace, beat: Int = 0) -> BrowserTab {
+  tab = start()
+  tab.click(pace.title)
+  tab.click("Hurry on")
+  wait(Duration.from_ms(pace.doorstep_ms * beat + 100))
+  tab.click("Pause")
+  tab
+}
+
+test "a double click on Walk on sends nobody in, and the walk goes on" {
+  tab = paused_at_door(:walk)
+  tab.click("Walk on")
+  wait(100ms)
+  tab.click(css("#press"))
+  expect outside(tab) == "Bram Otto Hugh Tom Maud Edie Nell Pip"
+  wait(1100ms)
+  expect tab.is_visible("Send Otto in")
+}
+
+test "whoever the walk was paused on can still be sent in, at the fastest pace" {
+  tab = paused_at_door(:stride)
+  tab.click("Walk on")
+  wait(700ms)
+  tab.click(css("#press"))
+  expect outside(tab) == "Otto Hugh Tom Maud Edie Nell Pip"
 }
