@@ -1,6 +1,7 @@
 import test_tabs { BrowserTab, css, wait }
 import ./playing { QuietSpeaker, holder, outside, start }
 import ./preferences { Pace }
+import ./singers { Caroler }
 import ./speaker { Speaker }
 
 with test_tabs, Speaker = QuietSpeaker {}
@@ -77,18 +78,17 @@ test "someone goes in just when a press begins on a button that names them" {
   }
 }
 
-// The walk is paused on this beat of the first door, where Bram has the lantern on beat 0.
-fn paused_at_door(pace: Pace, beat: Int = 0) -> BrowserTab {
-  tab = start()
+// Pauses on this beat of the first door, where Bram has the lantern on beat 0.
+fn pause_at_door(tab: BrowserTab, pace: Pace, beat: Int = 0) {
   tab.click(pace.title)
   tab.click("Hurry on")
   wait(Duration.from_ms(pace.doorstep_ms * beat + 100))
   tab.click("Pause")
-  tab
 }
 
 test "a double click on Walk on sends nobody in, and the walk goes on" {
-  tab = paused_at_door(:walk)
+  tab = start()
+  pause_at_door(tab, :walk)
   tab.click("Walk on")
   wait(100ms)
   tab.click(css("#press"))
@@ -98,9 +98,65 @@ test "a double click on Walk on sends nobody in, and the walk goes on" {
 }
 
 test "whoever the walk was paused on can still be sent in, at the fastest pace" {
-  tab = paused_at_door(:stride)
+  tab = start()
+  pause_at_door(tab, :stride)
   tab.click("Walk on")
   wait(700ms)
   tab.click(css("#press"))
   expect outside(tab) == "Otto Hugh Tom Maud Edie Nell Pip"
+}
+
+table Way       | is_key: Bool {
+  mouse         | false
+  finger        | false
+  screen_reader | false
+  space         | true
+  enter         | true
+}
+
+fn press_by(tab: BrowserTab, way: Way) {
+  match way {
+    :mouse => tab.click(css("#press"))
+    :finger => tab.tap(css("#press"))
+    :screen_reader => tab.fire_event(css("#press"), "click")
+    :space | :enter => tab.press_in(css("#press"), way.name)
+  }
+}
+
+// Walks on from a pause at a door, presses again `delay` milliseconds later, and starts over.
+fn press_twice(tab: BrowserTab, pace: Pace, beat: Int, first: Way, delay: Int, second: Way) {
+  pause_at_door(tab, pace, beat)
+  press_by(tab, first)
+  wait(Duration.from_ms(delay))
+
+  // After a click, the holder's beat begins 0.3 seconds late, and until then only a key counts.
+  walked = delay - if first.is_key { 0 } else { 300 }
+  now = beat + max(walked, 0) / pace.doorstep_ms
+  name = Caroler.all[min(now, 15) % 8].title
+  is_offered = tab.texts(css("#press"))[0].starts_with("Send")
+  press_by(tab, second)
+  sent: List<Text> = if walked >= 0 or second.is_key { [name] } else { [] }
+  expect (first, delay, second, is_offered, indoors(tab))
+    == (first, delay, second, walked >= 0 and now < 16, sent)
+  tab.click("Start over")
+  tab.click("Start singing")
+}
+
+test "a click just after a click on Walk on is the only press at a door that's ignored" {
+  set_time_limit(120s)
+  first = each(Way.all)
+  tab = start()
+  for second in Way.all { press_twice(tab, :stride, 0, first, 100, second) }
+}
+
+test "walking on leaves the holder a whole beat in which a click sends them in" {
+  set_time_limit(120s)
+  (pace, first) = (each(Pace.all), each(Way.mouse, Way.space))
+  beat_ends = pace.doorstep_ms + if first.is_key { 0 } else { 300 }
+  tab = start()
+  for beat in [0, 15] {
+    for delay in [0, 290, 310, beat_ends - 10, beat_ends + 10] {
+      press_twice(tab, pace, beat, first, delay, :mouse)
+    }
+  }
 }
