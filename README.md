@@ -37,6 +37,9 @@ The figures are from every 97th carol, 1,000 in all.
 
 - At a door, press the big button or **Space** to send in whoever has the lantern. You have sixteen
   beats, and a press counts as it goes down.
+- For 0.3 seconds after a click or a tap on "Walk on" at a door, another click or tap sends nobody
+  in, and the button says "Walking on…". The holder then still has a whole beat. Going on by the
+  keyboard has no such wait, and a key's press always counts.
 - **P** pauses, **H** hurries to the end of a verse, and **M** mutes.
 - The chart has each singer's range beside all eight verses. Point at a singer, or tap them, to see
   which notes would be lost without them. At a door it does that for whoever has the lantern.

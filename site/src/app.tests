@@ -54,6 +54,7 @@ test "a finger starts the walk, walks on after a pause, and sends the holder in"
   tab.tap("Pause")
   tab.tap("Walk on")
   expect tab.count(css(".leaving")) == 0
+  wait(300ms)
   tab.tap("Send Bram in")
   expect outside(tab) == "Otto Hugh Tom Maud Edie Nell Pip"
 }
@@ -73,6 +74,7 @@ test "a pause holds the lantern, and walking on sends nobody in" {
   tab.click("Pause")
   wait(1m)
   tab.click("Walk on")
+  wait(300ms)
   expect tab.is_visible("Send Otto in") and tab.count(css(".leaving")) == 0
 }
 

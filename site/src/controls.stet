@@ -9,7 +9,8 @@ fn label() -> Text {
     (_, :finished) => "Finished"
     (:waiting, _) => "Start singing"
     (:paused, _) => "Walk on"
-    (_, :doorstep) => "Send {walk.holder().title} in"
+    (_, :doorstep) if game.can_click_to_send => "Send {walk.holder().title} in"
+    (_, :doorstep) => "Walking on…"
     (_, :goodnight) => "Goodnight!"
     (_, :singing) if walk.verse == verse_count - 1 => "{walk.holder().title} sings alone"
     (_, :singing) => "Next door in {verse_beats - walk.beat}"
@@ -17,7 +18,7 @@ fn label() -> Text {
 }
 
 pub view Controls() {
-  live is_idle = game.is_walking and not game.is_at_door
+  live is_idle = game.is_walking and not game.can_click_to_send
   live beats_left = if game.walk.stage == :doorstep { doorstep_beats - game.walk.beat } else { 0 }
 
   // A press counts as it goes down. A pointer and Space also click as they come up, and by then the
@@ -25,23 +26,34 @@ pub view Controls() {
   // Enter's click and a screen reader's are presses in themselves.
   var has_pointer_lifted = false
 
+  // Whether a key is about to click the button, which the click itself doesn't tell.
+  var is_key_due = false
+
   fn click(click_count: Int) {
     is_release = @has_pointer_lifted and click_count > 0
+    is_by_key = @is_key_due and click_count == 0
     @has_pointer_lifted = false
-    if not (is_release and game.is_walking) { game.press() }
+    @is_key_due = false
+    if is_by_key { game.press() } else if not (is_release and game.is_walking) { game.click() }
+  }
+
+  fn release_key(event: KeyEvent) {
+    @is_key_due = event.key == " " and not game.is_walking
+    if event.key == " " and game.is_walking { event.prevent_default() }
   }
 
   <div class="controls">
     <button
       id="press"
       class="plain press"
-      class.at-door={game.is_at_door}
+      class.at-door={game.can_click_to_send}
       style.--holder={game.walk.holder().color}
       aria-disabled={@is_idle}
       autofocus={not game.is_walking}
-      on.pointerdown={if event.button == 0 { game.send_holder_in() }}
+      on.pointerdown={if event.button == 0 and game.is_walking { game.click() }}
       on.pointerup={@has_pointer_lifted = event.button == 0}
-      on.keyup={if event.key == " " and game.is_walking { event.prevent_default() }}
+      on.keydown={@is_key_due = event.key == "Enter"}
+      on.keyup={release_key(event)}
       on.click={click(event.click_count)}
     >
       {label()}

@@ -89,7 +89,7 @@ fn pause_at_door(tab: BrowserTab, pace: Pace, beat: Int = 0) {
 test "a double click on Walk on sends nobody in, and the walk goes on" {
   tab = start()
   pause_at_door(tab, :walk)
-  tab.click("Walk on")
+  if each(false, true) { tab.double_click("Walk on") } else { tab.click("Walk on") }
   wait(100ms)
   tab.click(css("#press"))
   expect outside(tab) == "Bram Otto Hugh Tom Maud Edie Nell Pip"
@@ -159,4 +159,29 @@ test "walking on leaves the holder a whole beat in which a click sends them in" 
       press_twice(tab, pace, beat, first, delay, :mouse)
     }
   }
+}
+
+test "the holder hums through the wait after a click, and a key's press cuts it short" {
+  tab = start()
+  pause_at_door(tab, :stride)
+  tab.click("Walk on")
+  expect tab.is_disabled("Walking on…") and Speaker.play.calls.last()?.args.beat == 780ms
+  tab.press("space")
+  expect tab.is_visible("Goodnight, Bram.") and Speaker.play.calls.last()?.args.beat == 440ms
+}
+
+test "there's no wait after a click on Walk on in a verse, or after P at a door" {
+  tab = start()
+  tab.click("Pause")
+  tab.click("Walk on")
+  wait(550ms)
+  expect tab.is_visible("Next door in 31")
+
+  pause_at_door(tab, :stride)
+  tab.click("Walk on")
+  tab.press("p")
+  wait(1s)
+  expect tab.is_visible("Walk on")
+  tab.press("p")
+  expect tab.is_visible("Send Bram in")
 }

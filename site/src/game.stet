@@ -11,6 +11,9 @@ import ./walk { Walk }
 
 pub type Motion = waiting | walking | paused
 
+// A second click within this time may be the other half of a double click.
+const settling_time = 300ms
+
 pub var song = compose(linked_number() else random_number())
 pub var walk = Walk()
 pub var motion = Motion.waiting
@@ -23,8 +26,12 @@ var interruptions = 0
 // Whether the sound has been cut off since the last beat was played.
 var was_hushed = false
 
+// Whether a click has only just ended a pause at a door.
+var is_settling = false
+
 pub live is_walking = @motion == :walking and @walk.stage != :finished
 pub live is_at_door = @is_walking and @walk.stage == :doorstep
+pub live can_click_to_send = @is_at_door and not @is_settling
 
 pub live beat_length = Duration.from_ms(
   if @walk.stage == :doorstep { preferences.pace.doorstep_ms } else { preferences.pace.walking_ms }
@@ -78,9 +85,10 @@ pub fn compose_another() {
   start_over()
 }
 
-pub fn walk_on() {
+pub fn walk_on(by_click: Bool = false) {
   Speaker.wake()
   @motion = :walking
+  @is_settling = by_click and @walk.stage == :doorstep
 }
 
 pub fn pause() {
@@ -89,15 +97,25 @@ pub fn pause() {
   @motion = :paused
 }
 
-// The big button's job.
+// The big button's job, when a key presses it.
 pub fn press() {
   if @is_walking { send_holder_in() } else { walk_on() }
 }
 
-pub fn send_holder_in() {
+// Its job for a click or a tap.
+pub fn click() {
+  if not @is_walking {
+    walk_on(by_click: true)
+  } else if @can_click_to_send {
+    send_holder_in()
+  }
+}
+
+fn send_holder_in() {
   if not @is_at_door { return }
   hush()
   @walk.press()
+  @is_settling = false
   @interruptions += 1
 }
 
@@ -117,11 +135,19 @@ task keep_time {
   var due = Clock.monotonic()
   loop {
     if not preferences.is_muted {
-      Speaker.play(cues.on_beat(@song, @walk, @steps, after_hush: @was_hushed), @beat_length)
+      length = if @is_settling { settling_time + @beat_length } else { @beat_length }
+      Speaker.play(cues.on_beat(@song, @walk, @steps, after_hush: @was_hushed), length)
       @was_hushed = false
     }
 
     if @walk.stage == :finished { return }
+
+    // The holder hums at once, but their beat is only counted from when a click can send them in.
+    if @is_settling {
+      await sleep(settling_time)
+      @is_settling = false
+      due = Clock.monotonic()
+    }
 
     // After a stall, the next holder still gets a whole beat.
     if Clock.monotonic() - due > 100ms { due = Clock.monotonic() }

@@ -53,5 +53,6 @@ test "the walk waits while the help is read" {
   tab.press("escape")
   expect not tab.is_visible("Range and breath")
   tab.click("Walk on")
+  wait(300ms)
   expect tab.is_visible("Send Bram in")
 }
