@@ -17,22 +17,6 @@ on four cores.
 
 It's written in Stet, whose pages are experimental. It has been tried only in Chromium.
 
-## Open questions
-
-The figures are from every 97th carol, 1,000 in all.
-
-1. **Should the choir complete every chord that it could?** The spec says that they share out the
-   chords "as best they can". The melody is shared as well as it can be, but chords are filled
-   greedily. In 45% of carols, the best walk could have had more full chords with the same singers
-   on the melody, usually by one or two: carol 9 has 165, and could have 166. The ending still says
-   "It couldn't have been sung better". A full search would raise the third star's target on links
-   that have been shared, so it's been left.
-2. **Should the chart warn when the verses ahead can't all be kept?** It judges each by itself. In
-   15% of carols, it somewhere says that each is "still in reach" of a choice after which some note
-   must be lost, as with Tom at carol 7's first door. That's under 1% of the times that it says so
-   on a walk that could still be whole. A warning would be exact, and would give away more of the
-   puzzle, so the help only says to take care.
-
 ## Playing
 
 - At a door, press the big button or **Space** to send in whoever has the lantern. You have sixteen
@@ -44,7 +28,11 @@ The figures are from every 97th carol, 1,000 in all.
 - The chart has each singer's range beside all eight verses. Point at a singer, or tap them, to see
   which notes would be lost without them. At a door it does that for whoever has the lantern.
 - A verse is "in reach" if some choir of its size could still sing it all. Each verse is judged by
-  itself, so two may be in reach and yet need more voices than you can keep.
+  itself, so two may be in reach and yet need more voices than you can keep. The chart gives no
+  warning of that, since working it out is the puzzle.
+- The melody is shared out first, and is never moved to make room for a chord. Each phrase then
+  gets as many full chords as will fit around it. Breath that's left goes to the tones that a chord
+  still lacks, and then to doubling.
 - There's a star for a whole solo, a second for losing no note in any verse, and a third for doing
   that with as many full chords as any order of leaving gets.
 - A carol's number is always in the address, as in `?carol=9`, so a link or a bookmark gives the same
@@ -71,6 +59,10 @@ call that panics or never ends.
   lost. (`rendition.stet`)
 - **No other way of sharing a phrase's melody would lose fewer notes.** (`relay.stet`,
   `rendition.stet`)
+- **Each phrase has the most full chords that its melody allows.** With the same singer on each
+  note of the melody, no other harmony within the singers' ranges and breath has more. A chord is
+  full when its root, third and fifth are all sung. (`harmony.stet`, `arrange.stet`,
+  `rendition.stet`)
 - **On each beat of a verse, the speaker's cues have the voices that begin on it,** at their own
   pitches. After a pause or a mute they also have the rest of a long note, and they never have any
   other. When each starts within the beat, how long it lasts, and that none is doubled, are only
@@ -79,8 +71,9 @@ call that panics or never ends.
   notes that it marks, and none would lose fewer. (`outlook.stet`, `rendition.stet`)
 - **The best way home is the best.** No order of leaving loses fewer notes, or as few with more
   full chords. A walk gets the second star exactly when it loses no note, and the third when no
-  order beats it either. The notes that are counted as lost are just those that go unsung. That the
-  chords that are counted as full are so is only tested. (`score.stet`, `verdict.stet`)
+  order beats it either. The notes that are counted as lost are just those that go unsung, and the
+  chords that are counted as full are just those that are sung in full. (`score.stet`,
+  `verdict.stet`)
 - **A carol has eight verses and all eight singers,** and a name finds that singer's own voice.
   (`carol.stet`)
 - **Composing reads no clock and no outside randomness,** and never calls `Rng.choice`, `between`
@@ -92,7 +85,7 @@ has eight verses.
 These are only tested.
 
 - **A link keeps its puzzle.** The tests pin the title, voices, notes, chords and words of about 200
-  carols, and the third star's target for six. slow/every_carol.stet pins all 99,999, without their
+  carols, and the third star's target for eight. slow/every_carol.stet pins all 99,999, without their
   targets. Four are read back from the page.
 - **Every carol has a way home that loses nothing,** and its voices fit the chart. The tests try a
   sample, and slow/every_carol.stet tries them all.
@@ -103,12 +96,14 @@ These are only tested.
   of those. Nothing judges the timbre, the balance, the bells or the footsteps. A note that's
   sounding when the pace changes keeps its length, and after a mute the sound is back on the next
   beat.
-- Harmony is sung at all, whatever is sung belongs to the chord, and each holder hums at a door.
+- How spare breath is spent, that whatever is sung belongs to the chord, and that each holder hums
+  at a door. Five carols pin who has the melody in every choir, and all that duets and solos sing.
+- The wait after a click on "Walk on", with a mouse, a finger, a screen reader's click and the keys.
 - The first star, and the counts that the ending shows.
 - That the page gives the rules the right singers and presses, and draws what they decided.
 
-The relay, the forecasts and the best way home are also compared with plain searches on real
-carols, in case a claim has the rule wrong.
+The relay, the full chords, the forecasts and the best way home are also compared with plain
+searches on real carols, in case a claim has the rule wrong.
 
 ## The code
 
@@ -116,7 +111,7 @@ It's all in site/src, with the longer proofs in site/src/proofs.
 
 | Job | Files |
 |-|-|
-| The rules | `walk`, `singers`, `music`, `sheet`, `relay`, `arrange`, `rendition` |
+| The rules | `walk`, `singers`, `music`, `sheet`, `relay`, `harmony`, `arrange`, `rendition` |
 | Composing | `tune`, `lyrics`, `setting`, `carol`, `draws` |
 | Pinning a carol, for the tests | `transcript` |
 | Looking ahead, and scoring | `outlook`, `score`, `verdict` |
