@@ -78,6 +78,7 @@ fn complete_chords(edit sheet: Sheet, plan: [Trio?]) {
   claim has_same_melody(sheet, old sheet) and sheet.full_from(0) >= harmony.completed(plan)
 
   for at, choice in plan {
+    // The sheet has only notes that the plan found breath for, so no offer is refused.
     invariant keeps_to(sheet, plan, old sheet)
     invariant every done in 0..at {
       if plan[done] is not none { sheet.is_full(done) }
@@ -97,8 +98,6 @@ fn complete_chords(edit sheet: Sheet, plan: [Trio?]) {
       chord_stays_full(sheet, before, done)
     }
   }
-
-  proof counts_the_plan(sheet, plan, 0)
 }
 
 fn complete_chord(edit sheet: Sheet, at: Int, trio: Trio) {

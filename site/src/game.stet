@@ -104,11 +104,7 @@ pub fn press() {
 
 // Its job for a click or a tap.
 pub fn click() {
-  if not @is_walking {
-    walk_on(by_click: true)
-  } else if @can_click_to_send {
-    send_holder_in()
-  }
+  if not @is_walking { walk_on(by_click: true) } else if @can_click_to_send { send_holder_in() }
 }
 
 fn send_holder_in() {

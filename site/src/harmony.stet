@@ -8,7 +8,7 @@ part proofs/harmony
 // The voices that have a chord's three tones. The melody's is one of them, if it has such a tone.
 pub data Trio { root: Int, third: Int, fifth: Int }
 
-// For each note to the end of a phrase, who completes its chord, or none if it's left unfinished.
+// For each note to the end of a phrase, who completes its chord, or none if it's left bare.
 pub type Plan = List<Trio?>
 
 // The best plan from a note on, given the note at which each voice's breath began.
@@ -51,19 +51,18 @@ fn best_from(
   bare = try best_with(none, at, since, melody, trios, edit known)
 
   // Leaving this chord saves the most breath for the rest, so completing it gains one at most.
-  var found: Plan? = none
+  var best = copy bare
   for tried, trio in trios[at] {
-    invariant are_best(known, melody) and found is none
+    // Each trio so far would cost at least one later chord.
     invariant every done in trios[at][..tried] { is_no_gain(done, bare, at, since, melody) }
 
     plan = best_with(trio, at, since, melody, trios, edit known) else continue
     if completed(plan) > completed(bare) {
-      found = plan
+      best = plan
       break
     }
   }
 
-  best = found else bare
   proof none_is_better(best, bare, at, since, melody, trios)
   known[place] = best
   best
@@ -133,15 +132,12 @@ fn trios_for(at: Int, melody: Sheet) -> List<Trio> {
   thirds = voices_for(tones[1], at, melody)
   fifths = voices_for(tones[2], at, melody)
   var trios = List<Trio>()
-  for r, root in roots {
-    invariant every trio: Trio {
-      if can_complete(trio, at, melody) and roots[..r].has(trio.root) { trios.has(trio) }
-    }
-
-    for t, third in thirds {
+  for roots_done, root in roots {
+    for thirds_done, third in thirds {
       invariant every trio: Trio {
         if can_complete(trio, at, melody)
-            and (roots[..r].has(trio.root) or (trio.root == root and thirds[..t].has(trio.third))) {
+            and (roots[..roots_done].has(trio.root)
+              or (trio.root == root and thirds[..thirds_done].has(trio.third))) {
           trios.has(trio)
         }
       }

@@ -56,18 +56,6 @@ proof fn chord_stays_full(sheet: Sheet, before: Sheet, at: Int) {
   claim if before.is_full(at) { sheet.is_full(at) }
 }
 
-proof fn counts_the_plan(sheet: Sheet, plan: [Trio?], from: Int) {
-  require plan.size == sheet.notes.size and 0 <= from <= plan.size
-  require every at in 0..plan.size {
-    if plan[at] is not none { sheet.is_full(at) }
-  }
-
-  decreases plan.size - from
-  claim sheet.full_from(from) >= harmony.completed(plan[from..])
-
-  if from < plan.size { counts_the_plan(sheet, plan, from + 1) }
-}
-
 proof fn stays_full(sheet: Sheet, before: Sheet, from: Int) {
   require adds_harmony(sheet, before) and 0 <= from <= sheet.notes.size
   decreases sheet.notes.size - from
