@@ -25,16 +25,31 @@ It's written in Stet, whose pages are experimental. It has been tried only in Ch
   in, and the button says "Walking on…". The holder then still has a whole beat. Going on by the
   keyboard has no such wait, and a key's press always counts.
 - **P** pauses, **H** hurries to the end of a verse, and **M** mutes.
+- The choir takes a phrase up or down by whole octaves if that saves a note. All of it moves
+  together, with the same words and chords, and each phrase is decided by itself. They take the
+  height that loses the fewest notes. In a tie they stay as written, or else take the smaller move,
+  and then up before down.
+- So each note is as written, moved or lost. One that nobody sings counts only as lost.
+- The melody is shared out first, and never changes hands or octave to make room for a chord. Each
+  phrase then gets as many full chords as will fit around it. Breath that's left goes to the tones
+  that a chord still lacks, and then to doubling.
 - The chart has each singer's range beside all eight verses. Point at a singer, or tap them, to see
-  which notes would be lost without them. At a door it does that for whoever has the lantern.
-- A verse is "in reach" if some choir of its size could still sing it all. Each verse is judged by
-  itself, so two may be in reach and yet need more voices than you can keep. The chart gives no
-  warning of that, since working it out is the puzzle.
-- The melody is shared out first, and is never moved to make room for a chord. Each phrase then
-  gets as many full chords as will fit around it. Breath that's left goes to the tones that a chord
-  still lacks, and then to doubling.
-- There's a star for a whole solo, a second for losing no note in any verse, and a third for doing
-  that with as many full chords as any order of leaving gets.
+  which notes would be moved or lost without them. At a door it does that for whoever has the
+  lantern.
+- A verse ahead is forecast for the choir of its size that would lose the fewest notes, and among
+  those move the fewest. It's "in reach" if one could still sing it all as written, and "whole" once
+  one has. Otherwise it says "11 moved", "4 lost" or "3 lost, 25 moved".
+- Each verse is judged by itself, so two may be in reach and yet need more voices than you can keep.
+  The chart gives no warning of that, since working it out is the puzzle.
+- On the chart, a moved note is drawn where it's sung, on a stem from a faint copy of the written
+  one. A lost note is drawn where it's written, even in a phrase that moved. In the words, a moved
+  syllable is in italics with a wavy line under it, and a lost one is struck out.
+- There's a star for a solo that's all sung as written, a second for singing every verse so, and a
+  third for doing that with as many full chords as any such walk gets. So a moved note spoils a star
+  just as a lost one does.
+- The ending counts every note that was sung, and says how many of them were moved. It counts the
+  full chords of a moved phrase too, so a walk may reach the target, or pass it, "but not as
+  written".
 - A carol's number is always in the address, as in `?carol=9`, so a link or a bookmark gives the same
   puzzle. The pace and the mute are remembered. A walk isn't, so a reload goes back to its start.
 
