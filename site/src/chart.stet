@@ -2,6 +2,7 @@
 import icons { Icon }
 import ./game
 import ./music { pitch_name }
+import ./octaves { count_lost, count_moved }
 import ./outlook { forecast }
 import ./rolls { NotesAhead, Roll, SungNotes, row_of, rows }
 import ./singers { Caroler, Singer }
@@ -26,20 +27,24 @@ live tried: Caroler? = if game.is_at_door {
 // Once someone has gone in, the very next verse is settled, and nobody else can leave before it.
 live settled_verse = game.walk.indoors.size
 
-// For each verse ahead, which of its notes would be lost.
+// For each verse ahead, what would become of its notes.
 live forecasts = List.filled_by(verse_count - @first_ahead, ahead => {
   verse = @first_ahead + ahead
   forecast(game.song, verse, @outside.filter(who => who != @tried or verse == @settled_verse))
 })
 
-live lost_ahead = @forecasts.sum(losses => losses.count(it => it))
+live lost_ahead = @forecasts.sum(fates => count_lost(fates))
+live verses_moved = @forecasts.count(fates => count_moved(fates) > 0)
 
 fn summary() -> Text {
   loss = "at least {@lost_ahead.with_noun("note", "notes")}"
+  verses = "at least {@verses_moved.with_noun("verse", "verses")}"
   match @tried {
     some(who) if @lost_ahead > 0 => "Without {who.title}, {loss} would be lost."
+    some(who) if @verses_moved > 0 => "Without {who.title}, {verses} couldn’t be sung as written."
     some(who) => "Without {who.title}, each verse ahead is still in reach."
     none if @lost_ahead > 0 => "From here, {loss} will be lost."
+    none if @verses_moved > 0 => "From here, {verses} can’t be sung as written."
     none if @outside.size == 1 => "There are no more doors."
     none => "Each verse ahead is in reach. Point at a singer to try it without them."
   }
@@ -101,13 +106,14 @@ view Range(singer: Singer) {
 view VerseCard(number: Int) {
   live verse = game.song.verses[number]
   live is_current = number == game.walk.verse and game.walk.stage == :singing
-  live losses = if number < @first_ahead {
-    game.renditions[number].map(step => step.lead() is none)
+  live fates = if number < @first_ahead {
+    game.renditions[number].map(step => step.fate())
   } else {
     @forecasts[number - @first_ahead]
   }
 
-  live lost = @losses.count(it => it)
+  live lost = count_lost(@fates)
+  live moved = count_moved(@fates)
 
   <li
     class="verse"
@@ -124,7 +130,7 @@ view VerseCard(number: Int) {
           tick={if @is_current { game.tick } else { none }}
         />
       } else {
-        <NotesAhead verse={@verse} losses={@losses}/>
+        <NotesAhead verse={@verse} fates={@fates}/>
       }
     </Roll>
     <span class="foot">
@@ -132,8 +138,12 @@ view VerseCard(number: Int) {
         <Icon name={icons.wind}/>"{@verse.longest_phrase()}"
       </span>
       <span class="fate" class.warning={@lost > 0}>
-        if @lost > 0 {
+        if @lost > 0 and @moved > 0 {
+          "{@lost} lost, {@moved} moved"
+        } else if @lost > 0 {
           "{@lost} lost"
+        } else if @moved > 0 {
+          "{@moved} moved"
         } else if number < @first_ahead {
           "whole"
         } else {

@@ -1,13 +1,16 @@
 import test_tabs { BrowserTab, becomes_true, css, open_tab, wait }
 import ./carol { Carol, Number, compose }
-import ./helpers { losses_of_every_choir }
+import ./helpers { fates_of_every_choir, lost_and_moved }
 import ./playing { QuietSpeaker, holder, send_in, start }
 import ./singers { Caroler }
 import ./speaker { Speaker }
 
 with test_tabs, Speaker = QuietSpeaker {}
 
-fn fates(tab: BrowserTab) -> Text { tab.texts(css(".fate")).join(", ") }
+// What the verses say before the start, if only this one is out of reach.
+fn fates_with(verse: Int, fate: Str) -> List<Text> {
+  List.filled_by(8, at => if at == verse { fate } else if at == 0 { "whole" } else { "in reach" })
+}
 
 fn advice(tab: BrowserTab) -> Text { tab.texts(css(".summary")).join("") }
 
@@ -33,15 +36,20 @@ test "a singer's bar lines up with their band across the verses" {
   expect (bar.y - band.y).abs() < 1.0 and (bar.height - band.height).abs() < 1.0
 }
 
-test "pointing at a singer shows what would be lost without them" {
+test "pointing at a singer shows what would be lost or moved without them" {
   tab = open_tab("/?carol=9")
   tab.hover("Tom, G3 to A♭4, 12 beats of breath")
-  expect advice(tab) == "Without Tom, at least 4 notes would be lost."
-  expect fates(tab) == "whole, in reach, in reach, in reach, in reach, in reach, in reach, 4 lost"
+  expect advice(tab) == "Without Tom, at least 3 notes would be lost."
+  expect tab.texts(css(".fate")) == fates_with(7, "3 lost, 25 moved")
+  expect tab.count(css(".verse:last-child .lost")) == 3
 
   tab.hover("Bram, A♭2 to F3, 3 beats of breath")
-  expect advice(tab) == "Without Bram, at least 1 note would be lost."
-  expect place(tab, ".verse:nth-child(5) .lost") == ["44", "40", "1"]
+  expect advice(tab) == "Without Bram, at least 1 verse couldn’t be sung as written."
+  expect tab.texts(css(".fate")) == fates_with(4, "3 moved")
+
+  tab.hover("Pip, A♭4 to A♭5, 4 beats of breath")
+  expect advice(tab) == "Without Pip, at least 1 verse couldn’t be sung as written."
+  expect tab.texts(css(".fate")) == fates_with(1, "11 moved")
 
   tab.hover(css("h1"))
   expect tab.count(css(".roll .lost")) == 0 and tab.count(css(".band")) == 0
@@ -50,14 +58,14 @@ test "pointing at a singer shows what would be lost without them" {
 test "a tap tries a singer out too" {
   tab = open_tab("/?carol=9")
   tab.tap(css(".range:nth-child(8)"))
-  expect advice(tab) == "Without Pip, at least 1 note would be lost."
+  expect advice(tab) == "Without Pip, at least 1 verse couldn’t be sung as written."
 }
 
 test "at a door the chart follows the lantern, wherever the pointer is" {
   tab = start()
   tab.click("Hurry on")
   tab.hover(css(".range:nth-child(4)"))
-  expect advice(tab) == "Without Bram, at least 1 note would be lost."
+  expect advice(tab) == "Without Bram, at least 1 verse couldn’t be sung as written."
   wait(1.7s)
   expect advice(tab) == "Without Hugh, each verse ahead is still in reach."
 }
@@ -72,18 +80,30 @@ test "while the choir says goodnight, nobody else can leave before the next vers
   expect tab.is_disabled(css(".range:nth-child(3)"))
 }
 
-test "a verse that's been sung keeps its lost notes, whoever leaves later" {
+test "a verse that's been sung keeps its lost and moved notes, whoever leaves later" {
   tab = start()
-  send_in(tab, ["Pip", "Nell"])
-  expect tab.texts(css(".fate"))[..2] == ["whole", "1 lost"]
-  expect place(tab, ".verse:nth-child(2) .lost") == ["32", "5", "1"]
-  expect tab.count(css(".verse:nth-child(2) .melody")) == 27
+  send_in(tab, ["Tom", "Hugh", "Maud", "Otto", "Edie", "Nell", "Bram"])
+  expect tab.texts(css(".fate"))[3..]
+    == ["21 moved", "28 moved", "1 lost, 27 moved", "9 lost, 5 moved", "4 lost, 24 moved"]
+  expect place(tab, ".verse:nth-child(6) .lost") == ["44", "33", "1"]
+  expect tab.count(css(".verse:nth-child(6) .melody")) == 27
 }
 
 test "once a needed singer is indoors, the loss shows without pointing" {
   tab = start()
   send_in(tab, ["Bram"])
-  expect advice(tab) == "From here, at least 1 note will be lost."
+  expect advice(tab) == "From here, at least 1 verse can’t be sung as written."
+  send_in(tab, ["Tom"])
+  expect advice(tab) == "From here, at least 3 notes will be lost."
+}
+
+test "the chart counts the verses that would only be moved" {
+  tab = start()
+  send_in(tab, ["Pip", "Nell"])
+  expect tab.texts(css(".fate"))[1..4] == ["11 moved", "25 moved", "7 moved"]
+  expect advice(tab) == "From here, at least 1 verse can’t be sung as written."
+  tab.hover("Bram, A♭2 to F3, 3 beats of breath")
+  expect advice(tab) == "Without Bram, at least 2 verses couldn’t be sung as written."
 }
 
 test "a singer who was tried out is forgotten when the walk starts over" {
@@ -107,12 +127,18 @@ test "a roll marks each breath, and draws the harmony at its own pitch" {
   expect place(tab, `.verse:first-child .harmony[x="0"][fill="#6f9bff"]`) == ["0", "36", "1"]
 }
 
-fn fewest_lost(song: Carol, verse: Int, available: [Caroler]) -> Int {
-  losses_of_every_choir(song, verse, available).map(losses => losses.count(it => it)).min()
-    else panic("there are enough for a choir")
+// What the verse should say for its best choir, which is `if_none` if they sing it as written.
+fn best_fate(song: Carol, verse: Int, available: [Caroler], if_none: Str) -> Text {
+  least = fates_of_every_choir(song, verse, available).map(it => lost_and_moved(it)).min()
+  match least else panic("there are enough for a choir") {
+    (0, 0) => if_none
+    (lost, 0) => "{lost} lost"
+    (0, moved) => "{moved} moved"
+    (lost, moved) => "{lost} lost, {moved} moved"
+  }
 }
 
-test "at every door, the chart has what was lost and the least that would be" {
+test "at every door, the chart has what was lost or moved, and the least that would be" {
   set_time_limit(120s)
   number: Number = each(2, 77, 4096)
   song = compose(number)
@@ -120,15 +146,13 @@ test "at every door, the chart has what was lost and the least that would be" {
   tab.click("Start singing")
   var still_out = Caroler.all.list(), sung = List<Text>()
   for door in 0..7 {
-    lost = fewest_lost(song, door, still_out)
-    sung.push(if lost == 0 { "whole" } else { "{lost} lost" })
+    sung.push(best_fate(song, door, still_out, "whole"))
 
     tab.click("Hurry on")
     wait(800ms * (number % 5) + 100ms)
     still_out.retain(who => who.title != holder(tab))
-    ahead = List.filled_by(7 - door, at => fewest_lost(song, door + 1 + at, still_out))
-    expect tab.texts(css(".fate"))
-      == sung + ahead.map(count => if count == 0 { "in reach" } else { "{count} lost" })
+    ahead = List.filled_by(7 - door, at => best_fate(song, door + 1 + at, still_out, "in reach"))
+    expect tab.texts(css(".fate")) == sung + ahead
 
     tab.click("Send {holder(tab)} in")
     wait(540ms * 4 + 50ms)

@@ -39,18 +39,19 @@ test "the third star goes to the walk whose singers can complete the most chords
   expect earned(fullest).size == 3
 }
 
-test "a note lost on the way leaves only the solo's star" {
+test "a phrase moved on the way leaves only the solo's star" {
   tab = finish(["Hugh", "Maud", "Nell", "Bram", "Pip", "Otto", "Edie"])
   expect tab.is_visible("Tom finishes the tune alone.") and earned(tab) == ["The solo"]
-  expect tab.texts(css(".ending .figure"))[..2] == ["28 of 28 notes", "223 of 224 notes"]
+  expect tab.texts(css(".ending .figure"))[..2] == ["28 of 28 notes", "224 of 224 notes"]
 }
 
 test "the wrong soloist earns nothing, and can be shown a better way" {
-  // Edie's lowest note is 62, and only fourteen of the solo's are that high.
+  // Edie's lowest note is 62, and only fourteen of the solo's are that high. She gains three by
+  // singing five of the first phrase an octave up.
   tab = finish(["Hugh", "Maud", "Nell", "Pip", "Bram", "Otto", "Tom"])
   expect tab.is_visible("Edie can’t carry the last verse alone.") and earned(tab).is_empty()
-  expect tab.texts(css(".ending .figure"))[..2] == ["14 of 28 notes", "210 of 224 notes"]
-  expect tab.count(css(".candle.lit")) == 14
+  expect tab.texts(css(".ending .figure"))[..2] == ["17 of 28 notes", "213 of 224 notes"]
+  expect tab.count(css(".candle.lit")) == 17
   tab.click("Show a best way home")
   expect tab.is_visible(
     "Send in Hugh, then Maud, then Nell, then Pip, then Bram, then Otto, then Edie."
@@ -69,9 +70,9 @@ test "the count of full chords is the number that were heard" {
   }
 
   full = heard.count((_, tones) => tones.size == 3)
-  expect full == 158
+  expect full == 165
   expect tab.texts(css(".ending .figure"))
-    == ["24 of 28 notes", "209 of 224 notes", "158 full chords; the best walk has 166"]
+    == ["24 of 28 notes", "216 of 224 notes", "165 full chords; the best walk has 166"]
 }
 
 test "a walk that's left alone comes to an end, and can be walked again" {

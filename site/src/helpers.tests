@@ -1,5 +1,6 @@
 import ./carol { Carol }
 import ./music { Chord, Note, Phrase, Verse }
+import ./octaves { Fate }
 import ./rendition { render }
 import ./singers { Caroler, Singer }
 
@@ -32,10 +33,14 @@ fn verse_of(pitches: [Int]) -> Verse {
   Verse { tonic: 60, phrases: [Phrase { notes: notes_of(pitches) }] }
 }
 
-// The notes that go unsung, for each choir of the verse's size that these could make. Each bit of
+pub fn lost_and_moved(fates: [Fate]) -> (Int, Int) {
+  (fates.count(it => it is :lost), fates.count(it => it is :moved(_)))
+}
+
+// What's heard of each note, for each choir of the verse's size that these could make. Each bit of
 // `kept` stands for one of them.
-pub fn losses_of_every_choir(song: Carol, verse: Int, available: [Caroler]) -> List<List<Bool>> {
-  var outcomes = List<List<Bool>>()
+pub fn fates_of_every_choir(song: Carol, verse: Int, available: [Caroler]) -> List<List<Fate>> {
+  var outcomes = List<List<Fate>>()
   for kept in 0..1 << available.size {
     var choir = List<Singer>()
     for bit, who in available {
@@ -43,7 +48,7 @@ pub fn losses_of_every_choir(song: Carol, verse: Int, available: [Caroler]) -> L
     }
 
     if choir.size != 8 - verse { continue }
-    outcomes.push(render(song.verses[verse], choir).map(step => step.lead() is none))
+    outcomes.push(render(song.verses[verse], choir).map(step => step.fate()))
   }
 
   outcomes

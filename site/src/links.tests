@@ -46,12 +46,12 @@ test fingerprint {
 fn best_tally(number: Number) -> Tally { best_route(compose(number)).tally }
 
 test best_tally {
-  1      => Tally { lost: 0, full_chords: 167 }
-  2      => Tally { lost: 0, full_chords: 166 }
-  3      => Tally { lost: 0, full_chords: 168 }
-  7      => Tally { lost: 0, full_chords: 165 }
-  31_416 => Tally { lost: 0, full_chords: 165 }
-  99_999 => Tally { lost: 0, full_chords: 166 }
+  1      => Tally { lost: 0, moved: 0, full_chords: 167 }
+  2      => Tally { lost: 0, moved: 0, full_chords: 166 }
+  3      => Tally { lost: 0, moved: 0, full_chords: 168 }
+  7      => Tally { lost: 0, moved: 0, full_chords: 165 }
+  31_416 => Tally { lost: 0, moved: 0, full_chords: 165 }
+  99_999 => Tally { lost: 0, moved: 0, full_chords: 166 }
 }
 
 // The tests above run as native code, and the page as JavaScript.

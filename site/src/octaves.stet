@@ -1,8 +1,26 @@
 // Chooses how many octaves up or down a choir takes a phrase, so that as few notes as possible are
 // lost. A move down is a negative number.
-import ./music { Note, octave }
+import ./music { Note, Verse, octave }
 import ./relay
 import ./singers { Singer }
+
+// What becomes of a note of the tune. One that nobody sings is lost, even if its phrase moved.
+pub type Fate = as_written | moved(semitones: Int) | lost
+
+pub fn count_lost(fates: [Fate]) -> Int { fates.count(fate => fate is :lost) }
+
+pub fn count_moved(fates: [Fate]) -> Int { fates.count(fate => fate is :moved(_)) }
+
+// What this choir makes of each note of a verse. It's much quicker than arranging the verse.
+pub fn fates(verse: Verse, choir: [Singer]) -> List<Fate> {
+  verse.phrases.flat_map(phrase => phrase_fates(phrase.notes, choir))
+}
+
+pub fn phrase_fates(notes: [Note], choir: [Singer]) -> List<Fate> {
+  move = best_move(notes, choir)
+  sung: Fate = if move == 0 { :as_written } else { :moved(move * octave) }
+  relay.plan(shifted(notes, move), choir).map(lead => if lead is none { :lost } else { sung })
+}
 
 pub fn shifted(notes: [Note], move: Int) -> List<Note> {
   claim result.size == notes.size and every at, note in notes {

@@ -1,50 +1,56 @@
 // Looks ahead at the verses that haven't been sung.
 import ./carol { Carol }
-import ./relay
+import ./octaves { Fate, count_lost, count_moved, fates }
 import ./singers { Caroler }
 
-// Says of each note whether it would be lost, if the verse went to the best choir of its size that
-// can be made from `available`. Each verse is judged by itself, so two that are both in reach may
-// still need singers who can't both be kept.
-pub fn forecast(song: Carol, verse: Int, available: [Caroler]) -> List<Bool> {
+// Says what would become of each note, if the verse went to the best choir of its size that can be
+// made from `available`. Each verse is judged by itself, so two that are both in reach may still
+// need singers who can't both be kept.
+pub fn forecast(song: Carol, verse: Int, available: [Caroler]) -> List<Fate> {
   require 0 <= verse < song.verses.size
   spec size = song.verses.size - verse
 
-  // It never promises too much: some choir of that size loses just these notes.
+  // It never promises too much: some choir of that size loses and moves just these notes.
   claim if available.size >= size {
     any members: List<Caroler> {
       members.size == size
         and is_drawn_from(members, available)
-        and result == relay.lost_notes(song.verses[verse], song.choir(members))
+        and result == fates(song.verses[verse], song.choir(members))
     }
   }
 
-  // Nor does it give a false alarm: no choir of that size loses fewer.
+  // Nor does it give a false alarm: no choir of that size loses fewer, or as few and moves fewer.
   claim every members: List<Caroler> {
     if members.size == size and is_drawn_from(members, available) {
-      result.count(it => it)
-        <= relay.lost_notes(song.verses[verse], song.choir(members)).count(it => it)
+      is_no_worse(result, fates(song.verses[verse], song.choir(members)))
     }
   }
 
-  var best = List.filled(song.verses[verse].notes().size, true)
+  var best = List.filled(song.verses[verse].notes().size, Fate.lost)
   choirs = groups(available, song.verses.size - verse)
   for at, members in choirs {
-    invariant at == 0 or any done in 0..at {
-      best == relay.lost_notes(song.verses[verse], song.choir(choirs[done]))
-    }
+    invariant at == 0
+      or any done in 0..at { best == fates(song.verses[verse], song.choir(choirs[done])) }
 
     invariant every done in 0..at {
-      best.count(it => it)
-        <= relay.lost_notes(song.verses[verse], song.choir(choirs[done])).count(it => it)
+      is_no_worse(best, fates(song.verses[verse], song.choir(choirs[done])))
     }
 
-    losses = relay.lost_notes(song.verses[verse], song.choir(members))
-    if not losses.has(true) { return losses }
-    if at == 0 or losses.count(it => it) < best.count(it => it) { best = losses }
+    outcome = fates(song.verses[verse], song.choir(members))
+    if harm(outcome) == (0, 0) { return outcome }
+    if at == 0 or harm(outcome) < harm(best) { best = outcome }
   }
 
   best
+}
+
+fn harm(outcome: [Fate]) -> (Int, Int) { (count_lost(outcome), count_moved(outcome)) }
+
+spec fn is_no_worse(outcome: [Fate], other: [Fate]) -> Bool {
+  lost = outcome.count(it => it is :lost)
+  lost < other.count(it => it is :lost)
+    or (lost == other.count(it => it is :lost)
+      and outcome.count(it => it is :moved(_)) <= other.count(it => it is :moved(_)))
 }
 
 // Every way to choose this many of them.

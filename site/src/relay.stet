@@ -74,7 +74,7 @@ pub fn plan(notes: [Note], singers: [Singer]) -> List<Int?> {
   best(endings[0]).leads
 }
 
-// Says of each note of a verse whether this choir loses it.
+// Says of each note of a verse whether this choir would lose it, if no phrase could move.
 pub fn lost_notes(verse: Verse, choir: [Singer]) -> List<Bool> {
   verse.phrases.flat_map(phrase => plan(phrase.notes, choir).map(lead => lead is none))
 }

@@ -1,6 +1,7 @@
 // A verse as a given choir sings it. The picture, the words and the sound are all drawn from this.
 import ./arrange { arrange, is_covered_or_unsingable }
 import ./music { Note, Verse, ticks_per_beat, tone_of }
+import ./octaves { Fate, best_move, shifted }
 import ./relay
 import ./sheet { Sheet, is_breathable }
 import ./singers { Caroler, Singer }
@@ -9,7 +10,7 @@ part proofs/rendition
 
 pub data Sung { singer: Singer, pitch: Int, is_melody: Bool }
 
-// A note of the tune, and all that's sung during it.
+// A note of the tune as it's written, and all that's sung during it.
 pub data Step { note: Note, voices: List<Sung>, ends_phrase: Bool }
 
 pub fn Step.lead(self) -> Caroler? {
@@ -21,6 +22,12 @@ pub fn Step.lead(self) -> Caroler? {
   @voices.first_where(it => it.is_melody)?.singer.who
 }
 
+// It's read from the voice that has the melody, so it's just what is heard.
+pub fn Step.fate(self) -> Fate {
+  lead = @voices.first_where(it => it.is_melody) else return :lost
+  if lead.pitch == @note.pitch { :as_written } else { :moved(lead.pitch - @note.pitch) }
+}
+
 // Whether the root, the third and the fifth are all sung.
 pub fn Step.is_full(self) -> Bool {
   @note.chord.tones().all(tone => @voices.any(sung => tone_of(sung.pitch) == tone))
@@ -30,7 +37,7 @@ pub fn Step.is_full(self) -> Bool {
 pub fn render(verse: Verse, choir: [Singer]) -> List<Step> {
   require has_no_twins(choir)
   claim result.map(step => step.note) == verse.notes()
-  claim result.map(step => step.voices.is_empty()) == relay.lost_notes(verse, choir)
+  claim result.map(step => step.fate()) == octaves.fates(verse, choir)
   claim every step in result { keeps_the_rules(step, choir) }
   claim every number, phrase in verse.phrases {
     from = notes_before(verse, number)
@@ -42,9 +49,8 @@ pub fn render(verse: Verse, choir: [Singer]) -> List<Step> {
   for number, phrase in verse.phrases {
     invariant steps.size == notes_before(verse, number)
     invariant steps.map(step => step.note) == verse.phrases[..number].flat_map(it => it.notes)
-    invariant steps.map(step => step.voices.is_empty()) == verse.phrases[..number].flat_map(
-      it => relay.plan(it.notes, choir).map(lead => lead is none)
-    )
+    invariant steps.map(step => step.fate())
+      == verse.phrases[..number].flat_map(it => octaves.phrase_fates(it.notes, choir))
     invariant every done in 0..number {
       from = notes_before(verse, done)
       to = notes_before(verse, done + 1)
@@ -71,21 +77,35 @@ pub fn has_no_twins(choir: [Singer]) -> Bool {
   true
 }
 
-fn render_phrase(notes: [Note], choir: [Singer]) -> List<Step> {
+fn render_phrase(written: [Note], choir: [Singer]) -> List<Step> {
   proved require has_no_twins(choir)
-  claim is_as_written(result, notes) and result.map(step => step.note) == notes
+  claim result.map(step => step.note) == written
   claim every step in result { keeps_the_rules(step, choir) }
-  claim is_well_sung(result, notes, choir)
-  claim result.map(step => step.voices.is_empty())
-    == relay.plan(notes, choir).map(lead => lead is none)
+  claim is_well_sung(result, written, choir)
+  claim result.map(step => step.fate()) == octaves.phrase_fates(written, choir)
 
+  render_moved(written, best_move(written, choir), choir)
+}
+
+fn render_moved(written: [Note], move: Int, choir: [Singer]) -> List<Step> {
+  proved require has_no_twins(choir)
+  claim is_in_turn(result, written)
+  claim every step in result { keeps_the_rules(step, choir) }
+  claim is_well_shared(result, shifted(written, move), choir)
+  claim result.map(step => step.voices.is_empty())
+    == relay.plan(shifted(written, move), choir).map(lead => lead is none)
+
+  notes = shifted(written, move)
   sheet = arrange(notes, choir)
   var steps = List<Step>()
   for at in 0..notes.size {
-    invariant steps.size == at and every done in 0..at { copies(steps[done], sheet, done) }
+    invariant steps.size == at and every done in 0..at {
+      copies(steps[done], sheet, done) and steps[done].note == written[done]
+    }
+
     invariant steps.count(step => step.is_full()) + sheet.full_from(at) == sheet.full_from(0)
 
-    steps.push(step_at(sheet, at))
+    steps.push(step_at(sheet, at, written[at]))
   }
 
   spec plan = relay.plan(notes, choir)
@@ -105,12 +125,14 @@ fn render_phrase(notes: [Note], choir: [Singer]) -> List<Step> {
   steps
 }
 
-fn step_at(sheet: Sheet, at: Int) -> Step {
+// `note` is as it's written, and the sheet has it as it's sung.
+fn step_at(sheet: Sheet, at: Int, note: Note) -> Step {
   proved require 0 <= at < sheet.notes.size and has_no_twins(sheet.singers)
-  claim keeps_the_rules(result, sheet.singers) and copies(result, sheet, at)
+  proved require note.chord == sheet.notes[at].chord
+    and tone_of(note.pitch) == tone_of(sheet.notes[at].pitch)
+  claim keeps_the_rules(result, sheet.singers) and copies(result, sheet, at) and result.note == note
   claim result.is_full() == sheet.is_full(at)
 
-  note = sheet.notes[at]
   var voices = List<Sung>()
   for voice, singer in sheet.singers {
     invariant every sung in voices {
@@ -145,13 +167,13 @@ fn step_at(sheet: Sheet, at: Int) -> Step {
 }
 
 // Only the choir sings, each one note within their range. If anything is sung then the melody is,
-// by one singer and as it's written.
+// by one singer and as it's written but for its octave.
 pub spec fn keeps_the_rules(step: Step, choir: [Singer]) -> Bool {
   (every sung in step.voices {
     choir.has(sung.singer) and sung.singer.lowest <= sung.pitch <= sung.singer.highest
   })
     and (every sung in step.voices {
-      if sung.is_melody { sung.pitch == step.note.pitch }
+      if sung.is_melody { tone_of(sung.pitch) == tone_of(step.note.pitch) }
     })
     and (step.voices.is_empty() or step.voices.any(it => it.is_melody))
     and every at, sung in step.voices {
@@ -167,10 +189,31 @@ spec fn notes_before(verse: Verse, phrase: Int) -> Int {
   verse.phrases[..phrase].sum(it => it.notes.size)
 }
 
-spec fn is_well_sung(steps: [Step], notes: [Note], choir: [Singer]) -> Bool {
+// The whole phrase is taken to the best octave, and sung as well as if it had been written there.
+spec fn is_well_sung(steps: [Step], written: [Note], choir: [Singer]) -> Bool {
   opaque
 
-  is_as_written(steps, notes)
+  is_in_turn(steps, written)
+    and is_well_shared(steps, shifted(written, best_move(written, choir)), choir)
+    and no_octave_loses_fewer(steps, written, choir)
+    and moves_only_to_save_a_note(steps, written, choir)
+}
+
+spec fn no_octave_loses_fewer(steps: [Step], written: [Note], choir: [Singer]) -> Bool {
+  every move: Int { loses_the_fewest(steps, shifted(written, move), choir) }
+}
+
+spec fn moves_only_to_save_a_note(steps: [Step], written: [Note], choir: [Singer]) -> Bool {
+  every other: List<Int?> {
+    if relay.is_singable(other, written, choir) and steps.any(step => step.fate() is :moved(_)) {
+      steps.count(step => step.voices.is_empty()) < relay.gaps(other)
+    }
+  }
+}
+
+spec fn is_well_shared(steps: [Step], notes: [Note], choir: [Singer]) -> Bool {
+  steps.size == notes.size
+    and (every at, step in steps { has_melody_at(notes[at].pitch, step) })
     and (every singer in choir { has_breath(singer, steps, notes) })
     and loses_only_the_unsingable(steps, notes, choir)
     and loses_the_fewest(steps, notes, choir)
@@ -179,9 +222,15 @@ spec fn is_well_sung(steps: [Step], notes: [Note], choir: [Singer]) -> Bool {
 }
 
 // There's a step for each note, and a breath after the last.
-spec fn is_as_written(steps: [Step], notes: [Note]) -> Bool {
+spec fn is_in_turn(steps: [Step], notes: [Note]) -> Bool {
   steps.size == notes.size and every at, step in steps {
     step.note == notes[at] and step.ends_phrase == (at == notes.size - 1)
+  }
+}
+
+spec fn has_melody_at(pitch: Int, step: Step) -> Bool {
+  every sung in step.voices {
+    if sung.is_melody { sung.pitch == pitch }
   }
 }
 

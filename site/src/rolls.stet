@@ -1,6 +1,7 @@
 // Draws a verse as a piano roll: time runs across in ticks, and pitch runs up in semitones.
 import ./carol { highest_pitch, lowest_pitch }
 import ./music { Note, Verse, ticks_per_beat }
+import ./octaves { Fate }
 import ./rendition { Step }
 import ./singers { Singer }
 import ./walk { verse_beats }
@@ -57,9 +58,9 @@ pub view SungNotes(steps: [Step], tick: Int?) {
   if tick is some(now) { <rect class="playhead" x={now} width="1" height={rows}/> }
 }
 
-pub view NotesAhead(verse: Verse, losses: [Bool]) {
+pub view NotesAhead(verse: Verse, fates: [Fate]) {
   for i, note in verse.notes() key i {
-    <Bar note={note} pitch={note.pitch} class={if losses[i] { "lost" } else { "ahead" }}/>
+    <Bar note={note} pitch={note.pitch} class={if fates[i] is :lost { "lost" } else { "ahead" }}/>
   }
 }
 

@@ -1,26 +1,45 @@
 // How well a verse goes with a given choir, and the best that a whole walk could go.
 import ./carol { Carol }
 import ./music { Verse }
+import ./octaves { count_lost, count_moved }
 import ./relay
 import ./rendition { render }
 import ./singers { Caroler, Singer }
 
 part proofs/score
 
-pub data Tally { lost: Int = 0, full_chords: Int = 0 }
+pub data Tally { lost: Int = 0, moved: Int = 0, full_chords: Int = 0 }
 
 pub fn Tally.plus(self, other: Tally) -> Tally {
-  Tally { lost: @lost + other.lost, full_chords: @full_chords + other.full_chords }
+  Tally {
+    lost: @lost + other.lost,
+    moved: @moved + other.moved,
+    full_chords: @full_chords + other.full_chords,
+  }
 }
 
+// How many notes weren't sung as written. For the stars, a moved note is as bad as a lost one.
+pub fn Tally.spoiled(self) -> Int { @lost + @moved }
+
 pub fn tally(verse: Verse, choir: [Singer]) -> Tally {
-  // It counts just the notes that go unsung when the verse is rendered.
-  claim result.lost == relay.lost_notes(verse, choir).count(it => it)
+  // It counts just the notes that go unsung when the verse is rendered, and those that are sung at
+  // another pitch than the written one.
+  claim result.lost == render(verse, choir).count(step => step.voices.is_empty())
+  claim result.moved == render(verse, choir).count(step => {
+    step.voices.any(sung => sung.is_melody and sung.pitch != step.note.pitch)
+  })
+
   claim result.full_chords == render(verse, choir).count(step => step.is_full())
 
+  // Moving wins no star and costs none: a verse is spoiled just if, as written, it would lose a
+  // note.
+  claim (result.lost + result.moved > 0) == relay.lost_notes(verse, choir).has(true)
+
   steps = render(verse, choir)
+  fates = steps.map(step => step.fate())
   Tally {
-    lost: steps.count(step => step.voices.is_empty()),
+    lost: count_lost(fates),
+    moved: count_moved(fates),
     full_chords: steps.count(step => step.is_full()),
   }
 }
@@ -28,7 +47,7 @@ pub fn tally(verse: Verse, choir: [Singer]) -> Tally {
 // `order` is who goes in at each door.
 pub data Route { order: List<Caroler> = [], tally: Tally = Tally {} }
 
-// The route that loses the fewest notes, and among those has the most full chords.
+// The route that spoils the fewest notes, and among those has the most full chords.
 pub fn best_route(carol: Carol) -> Route {
   require carol.verses.size == Caroler.all.size
   claim is_best(result, carol, Caroler.all)
@@ -54,7 +73,7 @@ fn best_from(carol: Carol, outside: [Caroler], edit known: Map<List<Caroler>, Ro
     }
   }
 
-  var best = routes.min_by(it => (it.tally.lost, -it.tally.full_chords)) else Route {}
+  var best = routes.min_by(it => (it.tally.spoiled(), -it.tally.full_chords)) else Route {}
   spec chosen = best
   best.tally = best.tally.plus(tally_for(carol, outside))
   proof best_of_the_best(best, chosen, routes, carol, outside)
@@ -67,7 +86,7 @@ pub fn tally_for(carol: Carol, outside: [Caroler]) -> Tally {
   tally(carol.verses[carol.verses.size - outside.size], carol.choir(outside))
 }
 
-pub spec data Total { lost: Int, full_chords: Int }
+pub spec data Total { lost: Int, moved: Int, full_chords: Int }
 
 // At each door one of those who are still out goes in, until only one is left.
 pub spec fn is_way_home(order: [Caroler], outside: [Caroler]) -> Bool {
@@ -78,17 +97,26 @@ pub spec fn is_way_home(order: [Caroler], outside: [Caroler]) -> Bool {
 // How the rest of the walk goes, if these are outside and they go in in this order.
 pub spec fn total(carol: Carol, order: [Caroler], outside: [Caroler]) -> Total {
   here = tally_for(carol, outside)
-  who = order.first() else return Total { lost: here.lost, full_chords: here.full_chords }
+  who = order.first() else return as_total(here)
   rest = total(carol, order[1..], outside.filter(it => it != who))
-  Total { lost: here.lost + rest.lost, full_chords: here.full_chords + rest.full_chords }
+  Total {
+    lost: here.lost + rest.lost,
+    moved: here.moved + rest.moved,
+    full_chords: here.full_chords + rest.full_chords,
+  }
+}
+
+spec fn as_total(tally: Tally) -> Total {
+  Total { lost: tally.lost, moved: tally.moved, full_chords: tally.full_chords }
 }
 
 pub spec fn Total.is_tallied_as(self, tally: Tally) -> Bool {
-  @lost == tally.lost and @full_chords == tally.full_chords
+  @lost == tally.lost and @moved == tally.moved and @full_chords == tally.full_chords
 }
 
 pub spec fn Total.beats(self, tally: Tally) -> Bool {
-  @lost < tally.lost or (@lost == tally.lost and @full_chords > tally.full_chords)
+  @lost + @moved < tally.lost + tally.moved
+    or (@lost + @moved == tally.lost + tally.moved and @full_chords > tally.full_chords)
 }
 
 // The route is a real way home, its tally is what following it gives, and no other beats that.
@@ -97,6 +125,7 @@ pub spec fn is_best(route: Route, carol: Carol, outside: [Caroler]) -> Bool {
 
   is_way_home(route.order, outside)
     and route.tally.lost >= 0
+    and route.tally.moved >= 0
     and total(carol, route.order, outside).is_tallied_as(route.tally)
     and every other: List<Caroler> {
       if is_way_home(other, outside) { not total(carol, other, outside).beats(route.tally) }

@@ -1,10 +1,14 @@
 import ./carol { Number, compose }
-import ./helpers { small_carol }
+import ./helpers { singer, small_carol }
 import ./rendition { render }
 
-test "a tally counts the lost notes and the full chords" {
+test "a tally counts the lost notes, the moved ones and the full chords" {
   small = small_carol()
   expect tally(small.verses[7], small.choir([:pip])) == Tally { lost: 1 }
+
+  // Bram has the C two octaves down, and no G. What he can't sing counts only as lost.
+  expect tally(small.verses[7], small.choir([:tom])) == Tally { moved: 3 }
+  expect tally(small.verses[7], [singer(:bram, 44, 52)]) == Tally { lost: 2, moved: 1 }
 
   // Tom has a C and a G but no E, which Bram has.
   expect tally(small.verses[7], small.choir([:tom, :nell])) == Tally {}
@@ -13,7 +17,7 @@ test "a tally counts the lost notes and the full chords" {
 
 test "the best route keeps each singer for as long as they're needed" {
   route = best_route(small_carol())
-  expect route.tally.lost == 0 and route.order.size == 7
+  expect route.tally.spoiled() == 0 and route.order.size == 7
   expect route.order[6] == :bram and not route.order.has(:nell)
 }
 
@@ -27,23 +31,21 @@ fn follow(song: Carol, order: [Caroler]) -> Tally {
   total
 }
 
-test "every carol can be sung without losing a note, and no route beats the best" (
-  number: Number,
-  seed: u32,
-) {
+test "every carol can be sung as written, and no route beats the best" (number: Number, seed: u32) {
   set_time_limit(120s)
   song = compose(number)
   best = best_route(song)
-  expect best.tally.lost == 0 and follow(song, best.order) == best.tally
+  expect best.tally.spoiled() == 0 and follow(song, best.order) == best.tally
 
-  // Swapping two doors often loses nothing, so this puts the count of chords to the test.
+  // Swapping two doors often spoils nothing, so this puts the count of chords to the test.
   var order = copy best.order
   order.swap(seed % 7, seed / 7 % 7)
   other = follow(song, order)
-  expect other.lost > 0 or other.full_chords <= best.tally.full_chords
+  expect other.spoiled() > 0 or other.full_chords <= best.tally.full_chords
 }
 
-// The tally of every way home from here. A verse is slow to tally, so `known` keeps each choir's.
+// The spoiled notes and the full chords of every way home from here. A verse is slow to tally, so
+// `known` keeps each choir's.
 fn every_walk(
   song: Carol,
   outside: [Caroler],
@@ -54,11 +56,11 @@ fn every_walk(
   }
 
   here = copy known[outside]
-  if outside.size == 1 { return [(here.lost, here.full_chords)] }
+  if outside.size == 1 { return [(here.lost + here.moved, here.full_chords)] }
   var walks = List<(Int, Int)>()
   for at in 0..outside.size {
-    for (lost, full_chords) in every_walk(song, outside[..at] + outside[at + 1..], edit known) {
-      walks.push((lost + here.lost, full_chords + here.full_chords))
+    for (spoiled, full_chords) in every_walk(song, outside[..at] + outside[at + 1..], edit known) {
+      walks.push((spoiled + here.lost + here.moved, full_chords + here.full_chords))
     }
   }
 
@@ -76,8 +78,8 @@ test "none of the 40,320 orders of leaving beats the best, even if all of them l
   walks = every_walk(song, Caroler.all, edit known)
   expect walks.size == 40_320
   best = best_route(song)
-  expect walks.min_by(((lost, full_chords)) => (lost, -full_chords))
-    == (best.tally.lost, best.tally.full_chords)
+  expect walks.min_by(((spoiled, full_chords)) => (spoiled, -full_chords))
+    == (best.tally.spoiled(), best.tally.full_chords)
   expect follow(song, best.order) == best.tally and Set.of(best.order).size == 7
 }
 
@@ -85,9 +87,11 @@ test "a tally counts what's sung" (number: Number, absent: List<Caroler>) {
   song = compose(number)
   choir = song.choir(Caroler.all.filter(who => not absent.has(who)))
   for verse in song.verses {
-    tones = render(verse, choir).map(step => Set.of(step.voices.map(it => it.pitch % 12)).size)
+    steps = render(verse, choir)
+    tones = steps.map(step => Set.of(step.voices.map(it => it.pitch % 12)).size)
+    moved = steps.count(step => step.voices.any(it => it.is_melody and it.pitch != step.note.pitch))
     expect tally(verse, choir)
-      == Tally { lost: tones.count(it => it == 0), full_chords: tones.count(it => it == 3) }
+      == Tally { lost: tones.count(it => it == 0), moved, full_chords: tones.count(it => it == 3) }
   }
 }
 

@@ -1,4 +1,5 @@
 import test_tabs { open_tab, wait }
+import ./carol { compose }
 import ./cues { Tone }
 import ./playing { QuietSpeaker, send_in, start }
 
@@ -35,12 +36,15 @@ test "nothing sounds before the start, or during a pause" {
   expect Speaker.hush.calls.size == 1
 }
 
-test "the note that only Pip can reach isn't heard once Pip is indoors" {
+test "the phrase that only Pip can reach is heard an octave down once Pip is indoors" {
   tab = start()
   send_in(tab, ["Pip"])
   before = lead_notes().size
   wait(540ms * 32 - 100ms)
-  expect lead_notes()[before - 1..].map(it => it.1.pitch)[13..16] == [62, 76, 74]
+  heard = lead_notes()[before - 1..].map(it => it.1.pitch)
+  written = compose(9).verses[1].notes().map(note => note.pitch)
+  expect (written[14], heard[14]) == (79, 67)
+  expect heard == written[..14] + written[14..25].map(pitch => pitch - 12) + written[25..]
 }
 
 test "a hum stops when its singer is sent in" {

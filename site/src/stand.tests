@@ -15,8 +15,8 @@ test "the words light up as they're sung" {
 test "a syllable that nobody can sing is struck out" {
   tab = start()
   expect tab.count(css("del")) == 0
-  send_in(tab, ["Pip"])
-  expect tab.texts(css("del")) == ["Boots"]
+  send_in(tab, ["Tom", "Hugh", "Maud", "Otto", "Edie"])
+  expect tab.texts(css("del")) == ["door,"]
 }
 
 test "a door says who'll go if nobody presses, and they do" {

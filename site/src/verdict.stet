@@ -19,15 +19,17 @@ pub fn judge(song: Carol, order: [Caroler]) -> Verdict {
 
   claim if is_finished { result.solo == score.tally_for(song, [result.soloist]) }
 
-  // The second star goes to just those walks that lose no note.
-  claim if is_finished { result.is_tune_whole() == (walked.lost == 0) }
+  // The second star goes to just those walks that neither lose a note nor move one.
+  claim if is_finished {
+    result.is_tune_whole() == (walked.lost == 0 and walked.moved == 0)
+  }
 
   claim score.is_best(result.best, song, Caroler.all)
 
-  // The third star goes to just those walks that lose no note, and that no other walk beats.
+  // The third star goes to just those walks that have the second, and that no other walk beats.
   claim if is_finished {
     result.is_fullest()
-      == (walked.lost == 0 and every other: List<Caroler> {
+      == (walked.lost == 0 and walked.moved == 0 and every other: List<Caroler> {
         if score.is_way_home(other, Caroler.all) {
           not score.total(song, other, Caroler.all).beats(result.total)
         }
@@ -42,6 +44,7 @@ pub fn judge(song: Carol, order: [Caroler]) -> Verdict {
         and score.is_way_home(order[verse..], outside)
         and (every gone in order[..verse] { not outside.has(gone) })
         and walked.lost == total.lost + score.total(song, order[verse..], outside).lost
+        and walked.moved == total.moved + score.total(song, order[verse..], outside).moved
         and walked.full_chords
           == total.full_chords + score.total(song, order[verse..], outside).full_chords
     }
@@ -56,11 +59,11 @@ pub fn judge(song: Carol, order: [Caroler]) -> Verdict {
   Verdict { soloist: outside[0], notes, solo, total: total.plus(solo), best: best_route(song) }
 }
 
-pub fn Verdict.is_solo_whole(self) -> Bool { @solo.lost == 0 }
+pub fn Verdict.is_solo_whole(self) -> Bool { @solo.lost == 0 and @solo.moved == 0 }
 
-pub fn Verdict.is_tune_whole(self) -> Bool { @total.lost == 0 }
+pub fn Verdict.is_tune_whole(self) -> Bool { @total.lost == 0 and @total.moved == 0 }
 
-// Chords that were bought with notes of the tune earn nothing.
+// Chords that were bought by losing or moving notes of the tune earn nothing.
 pub fn Verdict.is_fullest(self) -> Bool {
   @is_tune_whole() and @total.full_chords >= @best.tally.full_chords
 }

@@ -14,9 +14,12 @@ test "each star is earned for its own reason" {
   expect stars([:otto, :hugh, :tom, :maud, :edie, :pip, :bram]) == [true, true, true]
 }
 
-test "the notes lost in every verse are added up" {
+test "the notes lost and moved in every verse are added up" {
   verdict = judge(small_carol(), [:bram, :otto, :hugh, :tom, :maud, :edie, :nell])
-  expect (verdict.soloist, verdict.notes, verdict.solo.lost, verdict.total.lost) == (:pip, 5, 1, 3)
+  expect (verdict.soloist, verdict.notes, verdict.solo.lost, verdict.total.lost) == (:pip, 5, 1, 1)
+
+  // Nell takes Bram's two notes up two octaves.
+  expect (verdict.solo.moved, verdict.total.moved) == (0, 2)
 }
 
 test "each carol has the best way home that it always had, and each walk its stars" {

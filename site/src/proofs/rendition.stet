@@ -4,7 +4,7 @@ part of rendition
 spec fn copies(step: Step, sheet: Sheet, at: Int) -> Bool {
   require 0 <= at < sheet.notes.size
 
-  step.note == sheet.notes[at]
+  has_melody_at(sheet.notes[at].pitch, step)
     and step.ends_phrase == (at == sheet.notes.size - 1)
     and step.voices.is_empty()
       == (every voice in 0..sheet.singers.size { sheet.parts[voice][at] != :melody })

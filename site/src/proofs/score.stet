@@ -28,17 +28,17 @@ proof fn best_of_the_best(
   carol: Carol,
   outside: [Caroler],
 ) {
-  require outside.size > 0 and best.order == chosen.order and best.tally.lost >= 0
+  require outside.size > 0 and best.order == chosen.order
+  require best.tally.lost >= 0 and best.tally.moved >= 0
   require best.tally.lost == chosen.tally.lost + tally_for(carol, outside).lost
+  require best.tally.moved == chosen.tally.moved + tally_for(carol, outside).moved
   require best.tally.full_chords == chosen.tally.full_chords + tally_for(carol, outside).full_chords
   require if outside.size == 1 {
     chosen == Route {}
   } else {
     routes.size == outside.size and routes.has(chosen) and every at, route in routes {
       is_best_after(route, outside[at], carol, outside)
-        and not Total { lost: route.tally.lost, full_chords: route.tally.full_chords }.beats(
-          chosen.tally
-        )
+        and not as_total(route.tally).beats(chosen.tally)
     }
   }
 
