@@ -3,6 +3,7 @@ import browser
 import icons { Icon }
 import widgets/toasts
 import ./game
+import ./score { Tally }
 import ./verdict { Verdict, judge }
 
 fn headline(verdict: Verdict) -> Text {
@@ -13,7 +14,22 @@ fn headline(verdict: Verdict) -> Text {
 
   if verdict.is_tune_whole() { return "{name} brings it home, and not a note was dropped." }
   if verdict.is_solo_whole() { return "{name} finishes the tune alone." }
+  if verdict.solo.lost == 0 { return "{name} finishes the tune, but not as written." }
   "{name} can’t carry the last verse alone."
+}
+
+fn notes_sung(tally: Tally, notes: Int) -> Text {
+  sung = "{notes - tally.lost} of {notes} notes"
+  if tally.moved > 0 { "{sung}, {tally.moved} moved" } else { sung }
+}
+
+fn chords_sung(verdict: Verdict) -> Text {
+  (chords, target) = (verdict.total.full_chords, verdict.best.tally.full_chords)
+  if chords >= target and not verdict.is_tune_whole() {
+    return "{chords} full chords, but not as written"
+  }
+
+  "{chords} full chords; the best walk has {target}"
 }
 
 // The address always names the carol.
@@ -36,13 +52,13 @@ pub view Ending() {
     <h2 id="verdict" tabindex="-1" autofocus>{headline(@verdict)}</h2>
     <ul>
       <Star title="The solo" is_earned={@verdict.is_solo_whole()}>
-        "{@solo_notes - @verdict.solo.lost} of {@solo_notes} notes"
+        {notes_sung(@verdict.solo, @solo_notes)}
       </Star>
       <Star title="The whole tune" is_earned={@verdict.is_tune_whole()}>
-        "{@verdict.notes - @verdict.total.lost} of {@verdict.notes} notes"
+        {notes_sung(@verdict.total, @verdict.notes)}
       </Star>
       <Star title="The fullest harmony" is_earned={@verdict.is_fullest()}>
-        "{@verdict.total.full_chords} full chords; the best walk has {@verdict.best.tally.full_chords}"
+        {chords_sung(@verdict)}
       </Star>
     </ul>
     if not @verdict.is_fullest() {

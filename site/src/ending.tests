@@ -1,5 +1,6 @@
 import test_tabs { BrowserTab, css, open_tab, wait }
 import ./playing { QuietSpeaker, outside, send_in, start }
+import ./score { Route }
 import ./speaker { Speaker }
 
 with test_tabs, Speaker = QuietSpeaker {}
@@ -20,6 +21,7 @@ test "the best way home earns every star, and lights the whole tree" {
     == ["28 of 28 notes", "224 of 224 notes", "166 full chords; the best walk has 166"]
   expect earned(tab).size == 3 and tab.count(css(".candle.lit")) == 29
   expect tab.count(css("details")) == 0
+  expect tab.texts(css(".fate")) == List<Text>.filled(8, "whole")
 }
 
 test "a whole tune with thinner chords earns two stars" {
@@ -42,7 +44,42 @@ test "the third star goes to the walk whose singers can complete the most chords
 test "a phrase moved on the way leaves only the solo's star" {
   tab = finish(["Hugh", "Maud", "Nell", "Bram", "Pip", "Otto", "Edie"])
   expect tab.is_visible("Tom finishes the tune alone.") and earned(tab) == ["The solo"]
-  expect tab.texts(css(".ending .figure"))[..2] == ["28 of 28 notes", "224 of 224 notes"]
+  expect tab.texts(css(".ending .figure"))[..2] == ["28 of 28 notes", "224 of 224 notes, 3 moved"]
+}
+
+test "a walk that reaches the target by moving a phrase is told why it has no star for it" {
+  tab = finish(["Pip", "Hugh", "Maud", "Nell", "Bram", "Otto", "Edie"])
+  expect tab.is_visible("Tom finishes the tune alone.") and earned(tab) == ["The solo"]
+  expect tab.texts(css(".ending .figure"))
+    == ["28 of 28 notes", "224 of 224 notes, 11 moved", "166 full chords, but not as written"]
+  expect tab.texts(css(".fate")) == ["whole", "11 moved"] + List<Text>.filled(6, "whole")
+}
+
+test "a walk that passes the target by moving phrases shows its own count" {
+  best = Route { tally: Tally { full_chords: 166 } }
+  total = Tally { moved: 7, full_chords: 168 }
+  expect chords_sung(Verdict { soloist: :tom, notes: 224, solo: Tally {}, total, best })
+    == "168 full chords, but not as written"
+}
+
+test "a solo that's all sung, but in another octave, finishes the tune and earns nothing" {
+  tab = finish(["Bram", "Otto", "Hugh", "Tom", "Maud", "Edie", "Nell"], carol: 5)
+  expect tab.is_visible("Pip finishes the tune, but not as written.") and earned(tab).is_empty()
+  expect tab.texts(css(".ending .figure")) == [
+    "28 of 28 notes, 28 moved",
+    "224 of 224 notes, 141 moved",
+    "159 full chords; the best walk has 168",
+  ]
+}
+
+test "a solo that's moved and still loses notes isn't carried" {
+  tab = finish(["Tom", "Hugh", "Maud", "Otto", "Edie", "Nell", "Bram"])
+  expect tab.is_visible("Pip can’t carry the last verse alone.") and earned(tab).is_empty()
+  expect tab.texts(css(".ending .figure")) == [
+    "24 of 28 notes, 24 moved",
+    "210 of 224 notes, 105 moved",
+    "158 full chords; the best walk has 166",
+  ]
 }
 
 test "the wrong soloist earns nothing, and can be shown a better way" {
@@ -50,7 +87,8 @@ test "the wrong soloist earns nothing, and can be shown a better way" {
   // singing five of the first phrase an octave up.
   tab = finish(["Hugh", "Maud", "Nell", "Pip", "Bram", "Otto", "Tom"])
   expect tab.is_visible("Edie can’t carry the last verse alone.") and earned(tab).is_empty()
-  expect tab.texts(css(".ending .figure"))[..2] == ["17 of 28 notes", "213 of 224 notes"]
+  expect tab.texts(css(".ending .figure"))[..2]
+    == ["17 of 28 notes, 5 moved", "213 of 224 notes, 5 moved"]
   expect tab.count(css(".candle.lit")) == 17
   tab.click("Show a best way home")
   expect tab.is_visible(
@@ -72,7 +110,7 @@ test "the count of full chords is the number that were heard" {
   full = heard.count((_, tones) => tones.size == 3)
   expect full == 165
   expect tab.texts(css(".ending .figure"))
-    == ["24 of 28 notes", "216 of 224 notes", "165 full chords; the best walk has 166"]
+    == ["24 of 28 notes", "216 of 224 notes, 35 moved", "165 full chords; the best walk has 166"]
 }
 
 test "a walk that's left alone comes to an end, and can be walked again" {
