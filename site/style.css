@@ -11,6 +11,7 @@
   --faint: #a3abd0;
   --lamp: #ffcf6e;
   --loss: #ff6b76;
+  --moved: #9fe3ff;
 }
 
 /* It's always night here, so the look's own parts take the same blues. */

@@ -1,4 +1,4 @@
-.chart { --roll-height: clamp(8rem, 100vh - 38.5rem, 15rem); display: grid; grid-template-columns: 20.5rem minmax(0, 1fr); gap: 0.7rem; }
+.chart { --roll-height: clamp(8rem, 100vh - 39.4rem, 15rem); display: grid; grid-template-columns: 20.5rem minmax(0, 1fr); gap: 0.7rem; }
 section { padding: 0.6rem 0.75rem 0.5rem; border: 1px solid var(--edge); border-radius: 1rem; background: var(--panel); }
 
 h2 { display: flex; align-items: baseline; gap: 0 0.7rem; margin: 0 0 0.3rem; font-size: 1.05rem; letter-spacing: 0; white-space: nowrap; }
@@ -6,6 +6,7 @@ h2 small { color: var(--faint); font: 0.85rem var(--font-sans); }
 
 .title, .foot { display: flex; align-items: center; gap: 0.15rem; height: 1.4rem; color: var(--faint); font-size: 0.78rem; white-space: nowrap; }
 .foot :global(svg) { flex: none; width: 0.85rem; height: 0.85rem; }
+.caution, h2 .caution { color: var(--moved); font-weight: 700; }
 .warning, h2 .warning { color: var(--loss); font-weight: 700; }
 
 .ranges { display: grid; grid-template-columns: repeat(8, minmax(0, 1fr)); }
@@ -34,8 +35,13 @@ ol { display: flex; gap: 0.4rem; margin: 0; padding: 0; list-style: none; }
 .verse.current { flex-grow: 2; }
 .verse.current .title { color: var(--lamp); font-weight: 700; }
 .verse.past { opacity: 0.8; }
-.verse .foot { justify-content: space-between; padding-inline: 0.1rem 0.2rem; }
+
+/* Moved notes have a line of their own. It's there even when empty, so the chart keeps still. */
+.verse .foot { display: grid; grid: 1rem 1rem / minmax(0, 1fr) auto; gap: 0 0.2rem; height: auto; padding: 0.2rem 0.2rem 0.1rem 0.1rem; line-height: 1rem; text-align: end; }
+.fate { display: contents; }
+.fate .caution { grid-area: 2 / 1 / 3 / 3; }
 .phrase { display: flex; align-items: center; gap: 0.15rem; }
+.phrase :global(svg) { flex-shrink: 1; min-width: 0; }
 
 @media (max-width: 70rem) {
   .chart { --roll-height: 8rem; grid-template-columns: minmax(0, 1fr); }

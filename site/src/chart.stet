@@ -60,7 +60,10 @@ pub view Chart() {
     </section>
     <section class="verses" aria-label="The verses">
       <h2>
-        "The verses" <small class="summary" class.warning={@lost_ahead > 0}>{summary()}</small>
+        "The verses"
+        <small class="summary" class.warning={@lost_ahead > 0} class.caution={@verses_moved > 0}>
+          {summary()}
+        </small>
       </h2>
       <ol>
         for verse in 0..verse_count { <VerseCard number={verse}/> }
@@ -138,17 +141,17 @@ view VerseCard(number: Int) {
         <Icon name={icons.wind}/>"{@verse.longest_phrase()}"
       </span>
       <span class="fate" class.warning={@lost > 0}>
-        if @lost > 0 and @moved > 0 {
-          "{@lost} lost, {@moved} moved"
-        } else if @lost > 0 {
-          "{@lost} lost"
-        } else if @moved > 0 {
-          "{@moved} moved"
-        } else if number < @first_ahead {
-          "whole"
-        } else {
-          "in reach"
+        if @lost > 0 {
+          <span>
+            "{@lost} lost" if @moved > 0 { ", " }
+          </span>
+        } else if @moved == 0 {
+          <span>
+            if number < @first_ahead { "whole" } else { "in reach" }
+          </span>
         }
+
+        if @moved > 0 { <span class="caution">"{@moved} moved"</span> }
       </span>
     </span>
   </li>

@@ -52,7 +52,47 @@ test "pointing at a singer shows what would be lost or moved without them" {
   expect tab.texts(css(".fate")) == fates_with(1, "11 moved")
 
   tab.hover(css("h1"))
-  expect tab.count(css(".roll .lost")) == 0 and tab.count(css(".band")) == 0
+  expect tab.count(css(".roll .lost, .roll .stem")) == 0 and tab.count(css(".band")) == 0
+}
+
+test "a note that would move is drawn where it would be sung, on a stem from where it's written" {
+  tab = open_tab("/?carol=9")
+  tab.hover("Pip, A♭4 to A♭5, 4 beats of breath")
+  expect [".moved", ".written", ".stem"].map(it => tab.count(css(".roll {it}"))) == [11, 11, 11]
+  expect tab.count(css(".verse:nth-child(2) .ahead")) == 17
+
+  // The phrase begins on 79, and the top row is 84.
+  expect place(tab, `.written[x="32"]`) == ["32", "5", "1"]
+  expect place(tab, `.moved[x="32"]`) == ["32", "17", "1"]
+  expect tab.count(css(`.stem[d="M 32.9 5.5 v 12"]`)) == 1
+}
+
+test "so is a note that was moved, and one that's lost from its phrase stays where it's written" {
+  tab = start()
+  send_in(tab, ["Tom", "Hugh", "Maud", "Otto", "Edie", "Nell", "Bram"])
+  expect List.filled_by(8, at => tab.count(css(".verse:nth-child({at + 1}) .stem")))
+    == [0, 0, 0, 21, 28, 27, 5, 24]
+
+  // The solo begins on 63, and drops to 55.
+  expect place(tab, `.verse:last-child .written[x="0"]`) == ["0", "21", "1"]
+  expect place(tab, `.verse:last-child .melody[x="0"]`) == ["0", "9", "1"]
+  expect place(tab, `.verse:last-child .lost[x="8"]`) == ["8", "29", "1"]
+}
+
+test "both counts fit under their verse, on a small phone and wherever the verses are narrow" {
+  set_time_limit(120s)
+  tab = start(1)
+  send_in(tab, ["Otto", "Hugh", "Tom", "Maud", "Edie", "Pip", "Nell"])
+  expect tab.texts(css(".fate"))[6..] == ["2 lost, 26 moved", "11 lost, 17 moved"]
+  for width in [340, 390, 740, 1130] {
+    tab.resize(width, 800)
+    expect not tab.overflows_horizontally(css("html"))
+    for verse in 1..=8 {
+      card = ".verse:nth-child({verse})"
+      expect not tab.overflows_horizontally(css("{card} .foot"))
+      expect not tab.overflows_horizontally(css("{card} .phrase"))
+    }
+  }
 }
 
 test "a tap tries a singer out too" {

@@ -5,5 +5,8 @@
 .contour { fill: none; stroke: #ffffff40; }
 .harmony { opacity: 0.18; }
 .ahead { fill: #e6e2d3; }
+.moved { fill: var(--moved); }
+.written { fill: #e6e2d3; opacity: 0.3; }
+.stem { stroke: var(--moved); stroke-width: 0.75; opacity: 0.55; }
 .lost { fill: var(--loss); stroke: var(--loss); stroke-width: 2; }
 .playhead { fill: var(--lamp); opacity: 0.3; }

@@ -41,6 +41,7 @@ pub view Roll(verse: Verse, band: Singer?, children: view()) {
 // A verse that's been sung, or is being, with each note in its singer's color.
 pub view SungNotes(steps: [Step], tick: Int?) {
   for i, step in steps key i {
+    if step.fate() is :moved(semitones) { <Stem note={step.note} semitones={semitones}/> }
     for sung in step.voices key sung.singer.who {
       <Bar
         note={step.note}
@@ -60,8 +61,24 @@ pub view SungNotes(steps: [Step], tick: Int?) {
 
 pub view NotesAhead(verse: Verse, fates: [Fate]) {
   for i, note in verse.notes() key i {
-    <Bar note={note} pitch={note.pitch} class={if fates[i] is :lost { "lost" } else { "ahead" }}/>
+    match fates[i] {
+      :as_written => <Bar note={note} pitch={note.pitch} class="ahead"/>
+      :lost => <Bar note={note} pitch={note.pitch} class="lost"/>
+      :moved(semitones) => {
+        <Stem note={note} semitones={semitones}/>
+        <Bar note={note} pitch={note.pitch + semitones} class="moved"/>
+      }
+    }
   }
+}
+
+// A moved note is known by its stem, which leads from a faint copy of the written one.
+view Stem(note: Note, semitones: Int) {
+  <Bar note={note} pitch={note.pitch} class="written"/>
+  <path
+    class="stem"
+    d="M {F64(note.start) + F64(note.ticks) / 2.0 - 0.1} {row_of(note.pitch)}.5 v {-semitones}"
+  />
 }
 
 view Bar(note: Note, pitch: Int, ...rect) {
