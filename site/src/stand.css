@@ -6,6 +6,7 @@ p { margin: 0; }
 .words { display: grid; grid: auto auto / auto-flow 1fr; gap: 0.2rem 1.5rem; color: #8089b5; font: clamp(1.05rem, 1.8vw, 1.5rem) / 1.3 var(--font-heading); }
 .words span { transition: color 120ms; }
 .sung { color: var(--voice); }
+.moved { font-style: italic; text-decoration: underline wavy var(--moved) 1px; text-underline-offset: 0.15em; }
 del { background: none; color: var(--loss); text-decoration: line-through; }
 
 @media (max-width: 62rem) {

@@ -34,14 +34,19 @@ pub view Stand() {
   </div>
 }
 
-// Each syllable takes the color of whoever sang it, and one that nobody can sing is struck out.
+// Each syllable takes the color of whoever sang it. One that's moved has a wavy line under it, and
+// one that nobody can sing is struck out.
 view Words(steps: [Step], tick: Int) {
   <div class="words">
     for number, line in steps.chunks(line_notes) key number {
       <p>
         for i, step in line key i {
           if step.lead() is some(who) {
-            <span class.sung={step.note.start <= tick} style.--voice={who.color}>
+            <span
+              class.sung={step.note.start <= tick}
+              class.moved={step.fate() is :moved(_)}
+              style.--voice={who.color}
+            >
               {step.note.syllable}
             </span>
           } else {

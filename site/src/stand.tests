@@ -16,7 +16,17 @@ test "a syllable that nobody can sing is struck out" {
   tab = start()
   expect tab.count(css("del")) == 0
   send_in(tab, ["Tom", "Hugh", "Maud", "Otto", "Edie"])
-  expect tab.texts(css("del")) == ["door,"]
+  expect tab.texts(css("del")) == ["door,"] and tab.count(css(".words .moved")) == 27
+}
+
+test "the syllables of a moved phrase are marked, and light up like any other" {
+  tab = start()
+  expect tab.count(css(".words .moved")) == 0
+  send_in(tab, ["Pip"])
+  expect tab.texts(css(".words .moved")).join(" ")
+    == "Boots are heav y, hearts are light, Leave a lamp for"
+  wait(540ms * 16)
+  expect tab.texts(css(".moved.sung")) == ["Boots"] and tab.count(css("del")) == 0
 }
 
 test "a door says who'll go if nobody presses, and they do" {
