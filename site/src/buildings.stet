@@ -74,7 +74,8 @@ pub view Chapel() {
 }
 
 // The walk ends here. The tree has a candle for each note of the solo, which lights if it was sung.
-pub view GreatTree(candles: [Bool]) {
+// Its star goes with the solo's own, so it takes every note as written.
+pub view GreatTree(candles: [Bool], has_star: Bool) {
   <g transform="translate(0 4)"><Pine x={0} y={0} size={2.4}/></g>
   for i, is_lit in candles key i {
     // The candles wind down from the top, in a spiral that widens with the tree.
@@ -92,7 +93,7 @@ pub view GreatTree(candles: [Bool]) {
 
   <g
     class="candle"
-    class.lit={candles.all(it => it)}
+    class.lit={has_star}
     style.transition-delay="2s"
     transform="translate(0 -224)"
   >

@@ -70,6 +70,9 @@ test "a solo that's all sung, but in another octave, finishes the tune and earns
     "224 of 224 notes, 141 moved",
     "159 full chords; the best walk has 168",
   ]
+
+  // Every candle is lit, but not the star on top of the tree.
+  expect tab.count(css(".candle.lit")) == 28 and tab.count(css(".candle.lit path")) == 0
 }
 
 test "a solo that's moved and still loses notes isn't carried" {
