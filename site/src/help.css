@@ -5,4 +5,5 @@ h2 { font-size: 1.4rem; outline: none; }
 h3 { color: var(--lamp); font: 700 1.05rem var(--font-heading); }
 p :global(svg) { display: inline; vertical-align: -0.15em; }
 .lost { color: var(--loss); }
+.moved { font-style: italic; text-decoration: underline wavy var(--moved) 1px; text-underline-offset: 0.15em; }
 button { justify-self: end; }

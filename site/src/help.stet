@@ -22,12 +22,21 @@ pub view Help(on.close) {
         "The melody is shared out first, and chords get what’s left. A note that nobody can take "
         "is " <span class="lost">"lost"</span> ", and the whole choir falls silent for it."
       </p>
+      <h3>"Another octave"</h3>
+      <p>
+        "If it saves a note, the choir takes a whole phrase up or down by octaves, to the nearest "
+        "height that loses the fewest. Its notes are " <span class="moved">"moved"</span> ", and "
+        "the chart draws each where it’s sung, on a stem from where it’s written. That keeps the "
+        "song going, but the stars are for singing it as written: a moved note spoils one just as "
+        "a lost note does."
+      </p>
       <h3>"Looking ahead"</h3>
       <p>
         "Point at a singer, or tap them, to see the verses without them. A verse is “in reach” if "
-        "some choir of its size could still sing it all. Take care: two verses may each be in "
-        "reach, and yet need more voices than you can keep. Every carol has a way home that loses "
-        "nothing, and you can pause to look for it."
+        "some choir of its size could still sing it all as written. Otherwise it shows what the "
+        "best choir would lose and move. Take care: two verses may each be in reach, and yet need "
+        "more voices than you can keep. Every carol has a way home that loses and moves nothing, "
+        "and you can pause to look for it."
       </p>
       <shortcuts.Sheet commands={keys.commands}/>
       <button class="primary" on.click={on.close()}>"Close"</button>

@@ -49,7 +49,7 @@ test "the walk waits while the help is read" {
   tab.click("Hurry on")
   tab.click("How to play")
   wait(1m)
-  expect tab.is_visible("Range and breath")
+  expect tab.is_visible("Range and breath") and tab.is_visible("Another octave")
   tab.press("escape")
   expect not tab.is_visible("Range and breath")
   tab.click("Walk on")
