@@ -1,5 +1,5 @@
-import test_tabs { open_tab, wait }
-import ./carol { compose }
+import test_tabs { css, open_tab, wait }
+import ./carol { Number, compose }
 import ./cues { Tone }
 import ./playing { QuietSpeaker, send_in, start }
 
@@ -45,6 +45,31 @@ test "the phrase that only Pip can reach is heard an octave down once Pip is ind
   written = compose(9).verses[1].notes().map(note => note.pitch)
   expect (written[14], heard[14]) == (79, 67)
   expect heard == written[..14] + written[14..25].map(pitch => pitch - 12) + written[25..]
+}
+
+test "the notes that are drawn and counted as moved are just those that are heard moved" {
+  set_time_limit(120s)
+  number: Number = each(1, 9, 77)
+  tab = start(number)
+  wait(5m)
+  heard = lead_notes()
+  var total = 0
+  for at, verse in compose(number).verses {
+    // With no presses, a verse, its door and its goodnight take 52 beats.
+    moved = verse.notes().filter(note => {
+      beat = F64(52 * at) + F64(note.start) / 2.0
+      heard.any(it => it.0 == beat and it.1.pitch != note.pitch)
+    })
+
+    card = ".verse:nth-child({at + 1})"
+    expect tab.count(css("{card} .written")) == moved.size
+    expect moved.all(note => tab.count(css("{card} .written[x='{note.start}']")) == 1)
+    expect tab.texts(css("{card} .fate .caution")).join("")
+      == if moved.is_empty() { "" } else { "{moved.size} moved" }
+    total += moved.size
+  }
+
+  expect tab.texts(css(".ending .figure"))[1].ends_with(" notes, {total} moved")
 }
 
 test "a hum stops when its singer is sent in" {
