@@ -25,10 +25,10 @@ pub view Help(on.close) {
       <h3>"Another octave"</h3>
       <p>
         "If it saves a note, the choir takes a whole phrase up or down by octaves, to the nearest "
-        "height that loses the fewest. Its notes are " <span class="moved">"moved"</span> ", and "
-        "the chart draws each where it’s sung, on a stem from where it’s written. That keeps the "
-        "song going, but the stars are for singing it as written: a moved note spoils one just as "
-        "a lost note does."
+        "height that loses the fewest, and up before down. Its notes are "
+        <span class="moved">"moved"</span> ", and the chart draws each where it’s sung, on a stem "
+        "from where it’s written. They count as sung, and so do their chords. But the stars are "
+        "for singing the carol as written, so a moved note spoils one just as a lost note does."
       </p>
       <h3>"Looking ahead"</h3>
       <p>
