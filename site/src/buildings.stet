@@ -91,12 +91,7 @@ pub view GreatTree(candles: [Bool], has_star: Bool) {
     </g>
   }
 
-  <g
-    class="candle"
-    class.lit={has_star}
-    style.transition-delay="2s"
-    transform="translate(0 -224)"
-  >
+  <g class="candle" class.lit={has_star} style.transition-delay="2s" transform="translate(0 -224)">
     <circle r="70" fill="url(#glow)"/>
     <path
       class="hall"

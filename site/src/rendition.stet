@@ -200,7 +200,13 @@ spec fn is_well_sung(steps: [Step], written: [Note], choir: [Singer]) -> Bool {
 }
 
 spec fn no_octave_loses_fewer(steps: [Step], written: [Note], choir: [Singer]) -> Bool {
-  every move: Int { loses_the_fewest(steps, shifted(written, move), choir) }
+  every move: Int {
+    every other: List<Int?> {
+      if octaves.is_singable_after(move, other, written, choir) {
+        steps.count(step => step.voices.is_empty()) <= relay.gaps(other)
+      }
+    }
+  }
 }
 
 spec fn moves_only_to_save_a_note(steps: [Step], written: [Note], choir: [Singer]) -> Bool {

@@ -33,10 +33,14 @@ pub fn tally(verse: Verse, choir: [Singer]) -> Tally {
 
   // Moving wins no star and costs none: a verse is spoiled just if, as written, it would lose a
   // note.
-  claim (result.lost + result.moved > 0) == relay.lost_notes(verse, choir).has(true)
+  claim if octaves.fates(verse, choir) returns _ and relay.lost_notes(verse, choir) returns losses {
+    (result.lost + result.moved > 0) == losses.has(true)
+  }
 
   steps = render(verse, choir)
   fates = steps.map(step => step.fate())
+  prove fates == octaves.fates(verse, choir)
+  prove (count_lost(fates) + count_moved(fates) > 0) == fates.any(fate => fate != :as_written)
   Tally {
     lost: count_lost(fates),
     moved: count_moved(fates),
