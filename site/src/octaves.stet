@@ -4,8 +4,6 @@ import ./music { Note, Verse, octave, ticks_per_beat }
 import ./relay
 import ./singers { Singer }
 
-part proofs/octaves
-
 // What becomes of a note of the tune. One that nobody sings is lost, even if its phrase moved.
 pub type Fate = as_written | moved(semitones: Int) | lost
 
@@ -15,6 +13,7 @@ pub fn count_moved(fates: [Fate]) -> Int { fates.count(fate => fate is :moved(_)
 
 // What this choir makes of each note of a verse. It's much quicker than arranging the verse.
 pub fn fates(verse: Verse, choir: [Singer]) -> List<Fate> {
+  // A note is lost or moved just if the verse would lose one as it's written.
   claim result.any(fate => fate != :as_written) == relay.lost_notes(verse, choir).has(true)
 
   verse.phrases.flat_map(phrase => phrase_fates(phrase.notes, choir))
@@ -29,26 +28,24 @@ pub fn phrase_fates(notes: [Note], choir: [Singer]) -> List<Fate> {
 }
 
 pub fn shifted(notes: [Note], move: Int) -> List<Note> {
-  claim is_shifted(result, move, notes)
+  // Every note is so many octaves higher, and nothing else about it changes.
+  claim result.size == notes.size and every at, note in notes {
+    result[at].pitch == note.pitch + 12 * move
+      and result[at] == Note { ..note, pitch: result[at].pitch }
+  }
 
   notes.map(note => Note { ..note, pitch: note.pitch + move * octave })
 }
 
 pub fn best_move(notes: [Note], singers: [Singer]) -> Int {
+  // No other octave, however it's shared, loses fewer notes or should have won the tie.
   claim every other: Int {
     is_preferred(result, lost_after(result, notes, singers), other, notes, singers)
   }
 
   var best = 0, fewest = lost_after(0, notes, singers)
   if fewest == 0 { return 0 }
-  widest = widest_gap(notes, singers)
-  farthest = widest / octave
-  for distance in 1..=farthest {
-    invariant fewest == lost_after(best, notes, singers) and best.abs() < distance
-    invariant every tried in 1 - distance..distance {
-      is_preferred(best, fewest, tried, notes, singers)
-    }
-
+  for distance in 1..=widest_gap(notes, singers) / octave {
     for side, move in [distance, -distance] {
       invariant fewest == lost_after(best, notes, singers)
       invariant best.abs() < distance
@@ -69,12 +66,6 @@ pub fn best_move(notes: [Note], singers: [Singer]) -> Int {
         fewest = lost
       }
     }
-  }
-
-  prove every other: Int {
-    if other.abs() > farthest { is_preferred(best, fewest, other, notes, singers) }
-  } by {
-    too_far_loses_all(other, widest, notes, singers)
   }
 
   best
@@ -98,9 +89,7 @@ fn lost_after(move: Int, notes: [Note], singers: [Singer]) -> Int {
     if is_singable_after(move, leads, notes, singers) { result <= relay.gaps(leads) }
   }
 
-  moved = shifted(notes, move)
-  proof is_as_if_written_there(moved, move, notes, singers)
-  relay.plan(moved, singers).count(lead => lead is none)
+  relay.plan(shifted(notes, move), singers).count(lead => lead is none)
 }
 
 fn out_of_range(move: Int, notes: [Note], singers: [Singer]) -> Int {
@@ -113,7 +102,11 @@ fn out_of_range(move: Int, notes: [Note], singers: [Singer]) -> Int {
 
 // A move of more semitones than this would take every note out of everyone's range.
 fn widest_gap(notes: [Note], singers: [Singer]) -> Int {
-  claim result >= 0 and are_within(result, notes, singers)
+  claim result >= 0 and every note in notes {
+    every singer in singers {
+      singer.highest - note.pitch <= result and note.pitch - singer.lowest <= result
+    }
+  }
 
   var widest = 0
   for note in notes {
@@ -123,14 +116,6 @@ fn widest_gap(notes: [Note], singers: [Singer]) -> Int {
   }
 
   widest
-}
-
-// Every note is so many octaves higher, and nothing else about it has changed.
-spec fn is_shifted(moved: [Note], move: Int, notes: [Note]) -> Bool {
-  moved.size == notes.size and every at, note in notes {
-    moved[at].pitch == note.pitch + 12 * move
-      and moved[at] == Note { ..note, pitch: moved[at].pitch }
-  }
 }
 
 // As `relay.is_singable`, after a move. Unlike `shifted`, it has an answer for a move of any size.
