@@ -2,8 +2,9 @@
 
 Eight carolers walk home through the snow, singing a carol that the page has just composed and
 passing a lantern along on each beat. At each of seven doors, one of them goes in. Those who are left
-share out the melody and the chords as far as their range and breath allow. You choose who goes, and
-hope to leave one voice that can finish the tune alone. All the sound is synthesized in the browser.
+share out the melody and the chords as far as their range and breath allow, and take a phrase to
+another octave if they must. You choose who goes, and hope to leave one voice that can finish the
+tune alone, as it's written. All the sound is synthesized in the browser.
 
     stet run --watch    # serves it at http://127.0.0.1:8080, and needs Node 22.15 or later
     stet test --scripts # some of the tests need Chromium, and the script needs Python too
@@ -49,7 +50,8 @@ It's written in Stet, whose pages are experimental. It has been tried only in Ch
   just as a lost one does.
 - The ending counts every note that was sung, and says how many of them were moved. It counts the
   full chords of a moved phrase too, so a walk may reach the target, or pass it, "but not as
-  written".
+  written". The tree lights a candle for each note of the solo that was sung, and its own star only
+  if they were all as written.
 - A carol's number is always in the address, as in `?carol=9`, so a link or a bookmark gives the same
   puzzle. The pace and the mute are remembered. A walk isn't, so a reload goes back to its start.
 
@@ -62,9 +64,13 @@ call that panics or never ends.
   anywhere else changes nothing. If nobody presses, the last holder goes, and that's who was
   foretold. The lantern goes down the line in order. No door or verse is skipped, nobody leaves
   twice, and the walk ends with one singer out. (`walk.stet`)
-- **A verse is sung as it's written.** Every note comes in its turn, and is either lost or has
-  exactly one singer on the melody. Only the choir sings, and nobody has two notes at once.
-  (`rendition.stet`)
+- **A verse is sung as it's written, but for each phrase's octave.** Every note comes in its turn,
+  with its own words and chord, and is either lost or has exactly one singer on the melody. Only the
+  choir sings, and nobody has two notes at once. (`rendition.stet`)
+- **A phrase moves only whole, and only if that saves a note.** It then loses fewer than any sharing
+  of it as written would. Of the heights that lose the fewest, it takes the nearest, and up before
+  down. The next five rules hold whether it moved or not, at the height where it's sung.
+  (`octaves.stet`, `rendition.stet`)
 - **No singer is given a note outside their range,** in the melody or the harmony, or the note that
   they hum at a door. (`rendition.stet`, `cues.stet`)
 - **Within a phrase, nobody sings for longer than their breath.** (`rendition.stet`)
@@ -72,8 +78,8 @@ call that panics or never ends.
   sings. A note is lost only if no singer could add it to their share of the melody, even by giving
   up all their harmony. If one singer has the range and the breath for a whole phrase, none of it is
   lost. (`rendition.stet`)
-- **No other way of sharing a phrase's melody would lose fewer notes.** (`relay.stet`,
-  `rendition.stet`)
+- **No other way of sharing a phrase's melody, in any octave, would lose fewer notes.**
+  (`relay.stet`, `octaves.stet`, `rendition.stet`)
 - **Each phrase has the most full chords that its melody allows.** With the same singer on each
   note of the melody, no other harmony within the singers' ranges and breath has more. A chord is
   full when its root, third and fifth are all sung. (`harmony.stet`, `arrange.stet`,
@@ -82,12 +88,16 @@ call that panics or never ends.
   pitches. After a pause or a mute they also have the rest of a long note, and they never have any
   other. When each starts within the beat, how long it lasts, and that none is doubled, are only
   tested. (`cues.stet`)
-- **A forecast is exact.** Given enough singers, some choir of the verse's size would lose just the
-  notes that it marks, and none would lose fewer. (`outlook.stet`, `rendition.stet`)
-- **The best way home is the best.** No order of leaving loses fewer notes, or as few with more
-  full chords. A walk gets the second star exactly when it loses no note, and the third when no
-  order beats it either. The notes that are counted as lost are just those that go unsung, and the
-  chords that are counted as full are just those that are sung in full. (`score.stet`,
+- **A forecast is exact.** Given enough singers, some choir of the verse's size would lose and move
+  just the notes that it marks, to just those pitches. None would lose fewer, or lose as few and move
+  fewer. (`outlook.stet`, `rendition.stet`)
+- **The best way home is the best.** No order of leaving has fewer notes that are lost or moved, or
+  as few with more full chords. A walk gets the second star exactly when it has none, and the third
+  when no order beats it either. (`score.stet`, `verdict.stet`)
+- **A walk's tally is what was sung.** The notes that are counted as lost are just those that go
+  unsung, those counted as moved are just those whose melody is sung at another pitch than the
+  written one, and the chords that are counted as full are just those that are sung in full. A verse
+  has a lost or a moved note exactly when it would have lost one as written. (`score.stet`,
   `verdict.stet`)
 - **A carol has eight verses and all eight singers,** and a name finds that singer's own voice.
   (`carol.stet`)
@@ -101,8 +111,9 @@ These are only tested.
 
 - **A link keeps its puzzle.** The tests pin the title, voices, notes, chords and words of about 200
   carols, and the third star's target for eight. slow/every_carol.stet pins all 99,999, without their
-  targets. Four are read back from the page.
-- **Every carol has a way home that loses nothing,** and its voices fit the chart. The tests try a
+  targets. Four are read back from the page. Twelve pin their best way home, and the stars of five
+  walks each.
+- **Every carol has a way home that loses and moves nothing,** and its voices fit the chart. The tests try a
   sample, and slow/every_carol.stet tries them all.
 - **What's heard is what's drawn, and everyone breathes between phrases.** site/test/listen.py
   records two whole walks in Chromium, with a track for each singer. It measures each note's pitch
@@ -112,13 +123,16 @@ These are only tested.
   sounding when the pace changes keeps its length, and after a mute the sound is back on the next
   beat.
 - How spare breath is spent, that whatever is sung belongs to the chord, and that each holder hums
-  at a door. Five carols pin who has the melody in every choir, and all that duets and solos sing.
+  at a door. Five carols pin who has the melody in every choir, and all that duets and solos sing,
+  when no phrase moves. That a moved phrase has the very singers and harmony that it would have had
+  if written at that height.
 - The wait after a click on "Walk on", with a mouse, a finger, a screen reader's click and the keys.
-- The first star, and the counts that the ending shows.
+- The first star, and the counts and the words that the chart and the ending show. For three whole
+  walks, the notes that are drawn and counted as moved are compared with what the speaker is given.
 - That the page gives the rules the right singers and presses, and draws what they decided.
 
-The relay, the full chords, the forecasts and the best way home are also compared with plain
-searches on real carols, in case a claim has the rule wrong.
+The relay, the octaves, the full chords, the forecasts and the best way home are also compared with
+plain searches on real carols, in case a claim has the rule wrong.
 
 ## The code
 
@@ -126,7 +140,7 @@ It's all in site/src, with the longer proofs in site/src/proofs.
 
 | Job | Files |
 |-|-|
-| The rules | `walk`, `singers`, `music`, `sheet`, `relay`, `harmony`, `arrange`, `rendition` |
+| The rules | `walk`, `singers`, `music`, `sheet`, `relay`, `octaves`, `harmony`, `arrange`, `rendition` |
 | Composing | `tune`, `lyrics`, `setting`, `carol`, `draws` |
 | Pinning a carol, for the tests | `transcript` |
 | Looking ahead, and scoring | `outlook`, `score`, `verdict` |
