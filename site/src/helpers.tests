@@ -3,6 +3,7 @@ import ./music { Chord, Note, Phrase, Verse }
 import ./octaves { Fate }
 import ./rendition { render }
 import ./singers { Caroler, Singer }
+import ./walk { Walk }
 
 // A phrase of one-beat notes over a chord of C major.
 pub fn notes_of(pitches: [Int]) -> List<Note> {
@@ -31,6 +32,16 @@ pub fn small_carol() -> Carol {
 
 fn verse_of(pitches: [Int]) -> Verse {
   Verse { tonic: 60, phrases: [Phrase { notes: notes_of(pitches) }] }
+}
+
+// A finished walk, on which everyone else was sent in.
+pub fn walk_ending_with(soloist: Caroler) -> Walk {
+  var walk = Walk()
+  while walk.stage != :finished {
+    if walk.stage == :doorstep and walk.holder() != soloist { walk.press() } else { walk.advance() }
+  }
+
+  walk
 }
 
 pub fn lost_and_moved(fates: [Fate]) -> (Int, Int) {
