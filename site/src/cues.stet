@@ -1,12 +1,20 @@
 // What's to be heard on each beat of the walk.
 import ./carol { Carol }
+import ./echo { echo_of }
 import ./music { Chord, Note, octave, ticks_per_beat, tone_of }
 import ./rendition { Step, Sung }
 import ./singers { Caroler, Singer }
 import ./vowels { Vowel, vowel_in }
 import ./walk { Walk }
 
-pub data Tone { who: Caroler, pitch: Int, vowel: Vowel, beats: F64, is_lead: Bool }
+pub data Tone {
+  who: Caroler,
+  pitch: Int,
+  vowel: Vowel,
+  beats: F64,
+  is_lead: Bool,
+  is_indoors: Bool = false,
+}
 
 pub type Sound = voice(Tone) | bell(pitch: Int) | footstep | knock
 
@@ -18,17 +26,21 @@ pub data Cue { sound: Sound, delay: F64 = 0.0 }
 const breath_gap = 0.45
 
 const lowest_bell = 67
+const echo_beats = 3.0
 
 pub fn on_beat(song: Carol, walk: Walk, steps: [Step], after_hush: Bool = false) -> List<Cue> {
   // In a verse, the voices are those of the steps that are due on this beat. At a door only the
-  // holder hums, within their range. At other times nobody sings.
+  // holder hums, within their range. At the end the voices are those of the echo, and during a
+  // goodnight nobody sings.
   claim if walk.stage == :singing { is_all_heard(steps, walk.beat, after_hush, result) }
+  claim if walk.stage == :finished { is_all_echoed(song, walk, steps, result) }
   claim every cue in result {
     if cue.sound is :voice(tone) {
       match walk.stage {
         :singing => is_called_for(tone, steps, walk.beat, after_hush)
         :doorstep => is_in_range(tone, song.singer(walk.holder()))
-        :goodnight | :finished => false
+        :goodnight => false
+        :finished => is_echo(tone, song, walk, steps)
       }
     }
   }
@@ -41,7 +53,10 @@ pub fn on_beat(song: Carol, walk: Walk, steps: [Step], after_hush: Bool = false)
 
     // The bells spell out the next verse's dominant, which leads the ear into its key.
     :goodnight => [bell(Chord { root: song.verses[walk.verse + 1].tonic + 7 }, 3 - walk.beat)]
-    :finished => List.filled_by(5, at => Cue { ..bell(home, at), delay: F64(at) / 2.0 })
+    :finished => {
+      bells = List.filled_by(5, at => Cue { ..bell(home, at), delay: F64(at) / 2.0 })
+      bells + echoes(song, walk, steps)
+    }
   }
 }
 
@@ -92,6 +107,27 @@ fn at_door(song: Carol, walk: Walk, home: Chord) -> List<Cue> {
   cues
 }
 
+fn echoes(song: Carol, walk: Walk, solo: [Step]) -> List<Cue> {
+  last = solo.last() else return []
+  vowel = vowel_in(last.note.syllable)
+  var cues = List<Cue>()
+  for singer in song.singers {
+    pitch = echo_of(singer, walk, solo) else continue
+    tone = Tone {
+      who: singer.who,
+      pitch,
+      vowel,
+      beats: echo_beats,
+      is_lead: false,
+      is_indoors: true,
+    }
+
+    cues.push(Cue { sound: :voice(tone) })
+  }
+
+  cues
+}
+
 // The bell that's this many chord tones above the root.
 fn bell(chord: Chord, rung: Int) -> Cue {
   root = lowest_bell + tone_of(chord.root - lowest_bell)
@@ -125,6 +161,22 @@ spec fn is_called_for(tone: Tone, steps: [Step], beat: Int, after_hush: Bool) ->
 
 spec fn plays(tone: Tone, sung: Sung) -> Bool {
   tone.who == sung.singer.who and tone.pitch == sung.pitch and tone.is_lead == sung.is_melody
+}
+
+spec fn is_all_echoed(song: Carol, walk: Walk, solo: [Step], cues: [Cue]) -> Bool {
+  every singer in song.singers {
+    if echo_of(singer, walk, solo) is some(pitch) {
+      any cue in cues {
+        cue.sound is :voice(tone) and tone.who == singer.who and tone.pitch == pitch
+      }
+    }
+  }
+}
+
+spec fn is_echo(tone: Tone, song: Carol, walk: Walk, solo: [Step]) -> Bool {
+  any singer in song.singers {
+    is_in_range(tone, singer) and echo_of(singer, walk, solo) == tone.pitch
+  }
 }
 
 spec fn is_in_range(tone: Tone, singer: Singer) -> Bool {

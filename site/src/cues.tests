@@ -1,5 +1,5 @@
 import ./carol { Number, compose }
-import ./helpers { singer }
+import ./helpers { singer, walk_ending_with }
 import ./rendition { render }
 
 test "half a beat at the end of a phrase is long enough to sing" {
@@ -69,4 +69,30 @@ test "each voice starts when it's written, and holds until the next note or the 
 
     expect heard == written
   }
+}
+
+test "only those indoors echo, once each, and within their range and breath" (
+  number: Number,
+  soloist: Caroler,
+) {
+  song = compose(number)
+  solo = render(song.verses[7], song.choir([soloist]))
+  var heard: List<Caroler> = [soloist]
+  for cue in on_beat(song, walk_ending_with(soloist), solo) {
+    :voice(tone) = cue.sound else continue
+    neighbor = song.singer(tone.who)
+    expect not heard.has(tone.who) and tone.is_indoors
+    expect neighbor.lowest <= tone.pitch <= neighbor.highest and tone.beats <= F64(neighbor.breath)
+    heard.push(tone.who)
+  }
+}
+
+test "the echo is on the vowel of the last syllable" {
+  song = compose(9)
+  var solo = render(song.verses[7], song.choir([:tom]))
+  (syllable, vowel) = each(("sleep", Vowel.ee), ("moon.", Vowel.oo))
+  solo[27].note.syllable = syllable
+  expect echoes(song, walk_ending_with(:tom), solo)
+      .count(cue => cue.sound is :voice(tone) and tone.vowel == vowel)
+    == 7
 }

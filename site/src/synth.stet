@@ -26,8 +26,10 @@ pub fn sing(slot: Slot, tone: Tone, seconds: F64) {
   depth.gain.linear_ramp_to_value_at_time(if tone.is_lead { 20 } else { 10 }, slot.time + 0.6)
   vibrato.connect(depth).connect(throat.detune)
 
+  // The seven from indoors, all together, are about half as loud as one on the melody.
+  level = if tone.is_indoors { 0.02 } else if tone.is_lead { 0.2 } else { 0.05 }
   volume = GainNode(context, gain: 0)
-  volume.gain.set_target_at_time(if tone.is_lead { 0.2 } else { 0.05 }, slot.time, 0.03)
+  volume.gain.set_target_at_time(level, slot.time, 0.03)
   volume.gain.set_target_at_time(0, slot.time + seconds - 0.04, 0.045)
   throat
     .connect(volume)

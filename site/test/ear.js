@@ -10,7 +10,9 @@ const paceName = query.get("pace");
 const isInterrupted = query.has("interrupted");
 const pace = paces[paceName];
 const verseToVerse = (32 + 4) * pace.walking + 16 * pace.door;
-const walkLength = isInterrupted ? 30 : 7 * verseToVerse + 32 * pace.walking + 1;
+const soloEnd = 7 * verseToVerse + 32 * pace.walking;
+const echoLength = 3 * pace.walking;
+const walkLength = isInterrupted ? 30 : soloEnd + echoLength + 1;
 
 // The speaker plays this far behind the picture.
 const latency = 0.06;
@@ -19,6 +21,9 @@ const latency = 0.06;
 const audible = 0.01;
 const attack = 0.03;
 const decay = 0.08;
+
+// After the solo the voices are indoors, so it takes a keener ear.
+const audibleAt = (time) => (time < latency + soloEnd ? audible : audible / 3);
 
 // ---- Recording ----
 
@@ -120,6 +125,15 @@ function notesDrawn(singer) {
   });
 }
 
+// A neighbor echoes the solo's last note in whichever octave is the most central, if they have one.
+function echoDue(singer, lastNote) {
+  const offCenter = (pitch) => Math.abs(pitch - (singer.lowest + singer.highest) / 2);
+  const range = Array.from({ length: singer.highest - singer.lowest + 1 }, (_, at) => singer.lowest + at);
+  const [pitch] = range.filter((it) => it % 12 === lastNote.pitch % 12).sort((a, b) => offCenter(a) - offCenter(b));
+  const from = latency + soloEnd, held = from + echoLength;
+  return pitch ? [{ name: "the echo", pitch, from, held, gone: held + decay }] : [];
+}
+
 // Nobody presses, so every holder hums. A hum may be at any pitch in the singer's range.
 async function walkHome() {
   const hums = [];
@@ -167,7 +181,7 @@ function pitchOf(samples) {
 }
 
 function* faultsOf(singer, notes, track, mix) {
-  const isAudible = (time) => level(cut(track, time, time + 0.02)) > audible;
+  const isAudible = (time) => level(cut(track, time, time + 0.02)) > audibleAt(time);
   let silentFrom = 0;
   for (const note of notes) {
     const say = (fault) => `${singer.name}, ${note.name}: ${fault}`;
@@ -197,15 +211,25 @@ async function listenToWholeWalk() {
   const sound = await recording;
   const faults = [];
   let noteCount = 0;
+  const soloist = all(".range").findIndex((range) => !range.disabled);
+  const lastNote = notesDrawn(singersShown()[soloist]).at(-1);
+  const isEchoed = lastNote.gone > soloEnd;
   for (const [place, singer] of singersShown().entries()) {
     const notes = [...notesDrawn(singer), ...hums.filter((hum) => hum.who === singer.name)];
+    if (isEchoed && place !== soloist) notes.push(...echoDue(singer, lastNote));
     notes.sort((a, b) => a.from - b.from);
     faults.push(...faultsOf(singer, notes, sound.getChannelData(place), sound.getChannelData(singerCount)));
     noteCount += notes.length;
   }
 
+  const voices = singersShown().map((_, place) => cut(sound.getChannelData(place), latency + soloEnd, soloEnd + echoLength));
+  const echo = level(voices[0].map((_, at) => voices.reduce((sum, voice) => sum + voice[at], 0)));
+  const share = echo / level(cut(sound.getChannelData(soloist), lastNote.from, lastNote.held));
+  if (isEchoed !== query.has("echoed")) faults.push("the walk doesn't end as it was meant to");
+  if (share > 0.6) faults.push("the echo is too loud to be from indoors");
+
   if (noteCount < 500) faults.push("too few notes were drawn for this to show anything");
-  return { heard: `${noteCount} notes`, faults: faults.slice(0, 10) };
+  return { heard: `${noteCount} notes, and an echo at ${Math.round(share * 100)}% of the solo`, faults: faults.slice(0, 10) };
 }
 
 // How loud one pitch is, whatever else is sounding.

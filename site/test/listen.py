@@ -16,7 +16,8 @@ from pathlib import Path
 from urllib.parse import unquote
 
 # The fastest pace has the shortest notes. The slowest shows that lengths follow the pace.
-WALKS = ["carol=3&pace=Stride", "carol=9&pace=Amble", "carol=9&pace=Amble&interrupted"]
+# The first walk loses its last note, so it has no echo.
+WALKS = ["carol=3&pace=Stride", "carol=9&pace=Amble&echoed", "carol=9&pace=Amble&interrupted"]
 SECONDS_ALLOWED = 240
 
 site = Path(os.environ["SITE"])

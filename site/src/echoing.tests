@@ -1,0 +1,143 @@
+// The echo on the page, from the end of the solo until the ending goes.
+import test_tabs { BrowserTab, css, wait }
+import ./cues { Cue, Tone }
+import ./music { pitch_name }
+import ./playing { QuietSpeaker, send_in, start }
+import ./speaker { Speaker }
+
+with test_tabs, Speaker = QuietSpeaker {}
+
+const leaving_tom = ["Hugh", "Maud", "Nell", "Pip", "Bram", "Otto", "Edie"]
+const after_tom = "Bram C3, Otto C3, Hugh C4, Maud C4, Edie C5, Nell C5, Pip C5"
+
+fn finish(order: [Str], carol: Int = 9) -> BrowserTab {
+  tab = start(carol)
+  send_in(tab, order)
+  tab.click("Hurry on")
+  tab
+}
+
+// This returns a quarter of a second into the ending.
+fn hear_solo_out() { wait(540ms * 32 + 200ms) }
+
+fn tones_in(cues: [Cue]) -> List<Tone> {
+  cues.filter_map(cue => if cue.sound is :voice(tone) { tone } else { none })
+}
+
+// Every voice that has come from indoors since the page was opened.
+fn heard() -> Text {
+  tones = Speaker.play.calls.flat_map(call => tones_in(call.args.cues)).filter(it => it.is_indoors)
+  tones.map(it => "{it.who.title} {pitch_name(it.pitch)}").join(", ")
+}
+
+fn last_cues() -> List<Cue> { Speaker.play.calls[Speaker.play.calls.size - 1].args.cues }
+
+fn is_cut_off() -> Bool {
+  last_hush = Speaker.hush.calls.last()?.start_index else -1
+  Speaker.play.calls.all(call => call.start_index < last_hush)
+}
+
+// Carol 9's closing bells, as they were before there was an echo.
+fn closing_bells() -> List<Cue> {
+  List.filled_by(5, at => Cue { sound: :bell([72, 75, 79, 84, 87][at]), delay: F64(at) / 2.0 })
+}
+
+test "the neighbors echo the last note together, with the bells, as the ending appears" {
+  tab = start()
+  send_in(tab, leaving_tom)
+  wait(540ms * 32 - 100ms)
+  expect heard() == "" and tab.count(css(".ending")) == 0
+  wait(100ms)
+  expect heard() == after_tom and not is_cut_off()
+  expect tab.count(css(".earned")) == 3
+  expect tab.texts(css(".ending .figure"))[1..]
+    == ["224 of 224 notes", "166 full chords; the best walk has 166"]
+
+  // The last word is "storm".
+  cues = last_cues()
+  expect cues[..5] == closing_bells() and cues.size == 12
+  expect cues[5..].all(cue => cue.delay == 0.0)
+  expect tones_in(cues).all(tone => tone.vowel == :oh and not tone.is_lead)
+}
+
+test "it lasts three beats at the walking pace" {
+  (pace, ms) = each(("Amble", 1980.0), ("Walk", 1620.0), ("Stride", 1320.0))
+  tab = start()
+  send_in(tab, leaving_tom)
+  tab.click(pace)
+  tab.click("Hurry on")
+  beat = Speaker.play.calls[Speaker.play.calls.size - 1].args.beat
+  expect tones_in(last_cues()).map(tone => tone.beats * F64(beat.ms())) == List.filled(7, ms)
+}
+
+test "a last note that's moved is echoed, after a hurried solo too" {
+  tab = finish(["Tom", "Hugh", "Maud", "Otto", "Edie", "Nell", "Bram"])
+  expect heard() == "Bram C3, Otto C3, Hugh C4, Tom C4, Maud C4, Edie C5, Nell C5"
+  expect not is_cut_off()
+  expect tab.texts(css(".ending .figure"))[1] == "210 of 224 notes, 105 moved"
+}
+
+test "if the last note is lost, only the bells ring" {
+  _ = finish(["Hugh", "Maud", "Nell", "Pip", "Bram", "Otto", "Tom"])
+  expect heard() == "" and last_cues() == closing_bells()
+}
+
+test "of two octaves that are equally near the middle of his voice, Pip takes the lower" {
+  _ = finish(["Pip", "Nell", "Edie", "Maud", "Tom", "Hugh", "Otto"], carol: 3)
+  expect heard() == "Otto A3, Hugh A3, Tom A3, Maud A4, Edie A4, Nell A4, Pip A4"
+}
+
+test "Tom is silent when the last note is an E, since he has only F3 to E♭4" {
+  _ = finish(["Bram", "Hugh", "Tom", "Maud", "Edie", "Nell", "Pip"], carol: 6)
+  expect heard() == "Bram E3, Hugh E3, Maud E4, Edie E4, Nell E5, Pip E5"
+}
+
+test "a mute during the solo leaves nothing to hear, even once it's off" {
+  tab = start()
+  send_in(tab, leaving_tom)
+  tab.click("Mute")
+  played = Speaker.play.calls.size
+  hear_solo_out()
+  wait(750ms)
+  tab.click("Mute")
+  wait(5s)
+  expect tab.count(css(".ending")) == 1 and Speaker.play.calls.size == played
+}
+
+test "muting, starting over or taking another carol cuts the echo off, for good" {
+  tab = finish(leaving_tom)
+  wait(500ms)
+  expect not is_cut_off()
+  button = each("Mute", "Start over", "Walk it again", "New carol", "Another carol")
+  tab.click(button)
+  expect is_cut_off()
+  if button == "Mute" { tab.click("Mute") }
+  wait(5s)
+  expect is_cut_off() and heard() == after_tom
+}
+
+test "nothing else that's done during the ending cuts the echo off, or brings it again" {
+  tab = finish(leaving_tom)
+  for key in ["p", "p", "h", "space"] { tab.press(key) }
+  tab.click("Stride")
+  tab.hide()
+  tab.show()
+  tab.click("How to play")
+  tab.press("escape")
+  wait(1m)
+  expect heard() == after_tom and not is_cut_off()
+}
+
+test "the same walk again ends with the same echo" {
+  tab = start()
+  send_in(tab, leaving_tom)
+  hear_solo_out()
+  wait(250ms)
+  tab.click("Walk it again")
+  expect is_cut_off()
+  tab.click("Start singing")
+  send_in(tab, leaving_tom)
+  expect heard() == after_tom
+  hear_solo_out()
+  expect heard() == "{after_tom}, {after_tom}" and not is_cut_off()
+}
