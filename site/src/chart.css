@@ -14,7 +14,8 @@ h2 small { color: var(--faint); font: 0.85rem var(--font-sans); }
 .range .title { color: var(--voice); font-weight: 600; }
 .range .foot { color: var(--ink); }
 .range.tried { background: #ffffff1c; }
-.range:disabled { opacity: 0.28; cursor: default; }
+.range:disabled { opacity: 1; cursor: default; }
+.range:disabled :is(.title, .span, .foot) { opacity: 0.28; }
 .track { position: relative; width: 1.65rem; height: var(--roll-height); }
 
 .span {
@@ -27,6 +28,21 @@ h2 small { color: var(--faint); font: 0.85rem var(--font-sans); }
   background: var(--voice);
   color: var(--night);
   font: 600 0.62rem/1 var(--font-sans);
+  text-align: center;
+}
+
+/* It stays bright while the rest of a neighbor's bar is dimmed. */
+.echo {
+  position: absolute;
+  inset-inline: -0.15rem;
+  translate: 0 -50%;
+  padding-block: 0.1rem;
+  border: 1px solid var(--ink);
+  border-radius: 1rem;
+  background: var(--voice);
+  box-shadow: 0 0 0.5rem var(--voice);
+  color: var(--night);
+  font: 700 0.62rem/1 var(--font-sans);
   text-align: center;
 }
 

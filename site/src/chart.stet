@@ -1,5 +1,6 @@
 // The singers' ranges and the eight verses, side by side on one scale of pitch.
 import icons { Icon }
+import ./echo { echo_of }
 import ./game
 import ./music { pitch_name }
 import ./octaves { count_lost, count_moved }
@@ -76,13 +77,15 @@ view Range(singer: Singer) {
   live who = singer.who
   live is_home = not @outside.has(@who)
   live span = "{pitch_name(singer.lowest)} to {pitch_name(singer.highest)}"
+  live echo = echo_of(singer, game.walk, game.steps)
+  live echo_label = if @echo is some(pitch) { ", echoes {pitch_name(pitch)}" } else { "" }
 
   <button
     class="plain range"
     class.tried={@tried == @who}
     style.--voice={@who.color}
     disabled={@is_home}
-    aria-label="{@who.title}, {@span}, {singer.breath} beats of breath"
+    aria-label="{@who.title}, {@span}, {singer.breath} beats of breath{@echo_label}"
     on.pointerenter={@pointed_at = @who}
     on.focus={@pointed_at = @who}
     on.click={@pointed_at = @who}
@@ -99,6 +102,11 @@ view Range(singer: Singer) {
         <span>{pitch_name(singer.highest)}</span>
         <span>{pitch_name(singer.lowest)}</span>
       </span>
+      if @echo is some(pitch) {
+        <span class="echo" style.top="{(F64(row_of(pitch)) + 0.5) * 100.0 / F64(rows)}%">
+          {pitch_name(pitch)}
+        </span>
+      }
     </span>
     <span class="foot">
       if @is_home { <Icon name={icons.house}/> } else { <Icon name={icons.wind}/>"{singer.breath}" }

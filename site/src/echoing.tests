@@ -2,20 +2,14 @@
 import test_tabs { BrowserTab, css, wait }
 import ./cues { Cue, Tone }
 import ./music { pitch_name }
-import ./playing { QuietSpeaker, send_in, start }
+import ./playing { QuietSpeaker, finish, send_in, start }
+import ./singers { Caroler }
 import ./speaker { Speaker }
 
 with test_tabs, Speaker = QuietSpeaker {}
 
 const leaving_tom = ["Hugh", "Maud", "Nell", "Pip", "Bram", "Otto", "Edie"]
 const after_tom = "Bram C3, Otto C3, Hugh C4, Maud C4, Edie C5, Nell C5, Pip C5"
-
-fn finish(order: [Str], carol: Int = 9) -> BrowserTab {
-  tab = start(carol)
-  send_in(tab, order)
-  tab.click("Hurry on")
-  tab
-}
 
 // This returns a quarter of a second into the ending.
 fn hear_solo_out() { wait(540ms * 32 + 200ms) }
@@ -28,6 +22,20 @@ fn tones_in(cues: [Cue]) -> List<Tone> {
 fn heard() -> Text {
   tones = Speaker.play.calls.flat_map(call => tones_in(call.args.cues)).filter(it => it.is_indoors)
   tones.map(it => "{it.who.title} {pitch_name(it.pitch)}").join(", ")
+}
+
+// The marks in "The voices". Each singer's label has to end with theirs, or else with their breath.
+fn marked(tab: BrowserTab) -> Text {
+  var marks = List<Text>()
+  for who in Caroler.all {
+    range = ".range[aria-label^='{who.title},']"
+    pitches = tab.texts(css("{range} .echo"))
+    label = tab.attribute(css(range), "aria-label") else ""
+    expect label.ends_with(" beats of breath" + pitches.map(it => ", echoes {it}").join(""))
+    marks.extend(pitches.map(it => "{who.title} {it}"))
+  }
+
+  marks.join(", ")
 }
 
 fn last_cues() -> List<Cue> { Speaker.play.calls[Speaker.play.calls.size - 1].args.cues }
@@ -46,9 +54,11 @@ test "the neighbors echo the last note together, with the bells, as the ending a
   tab = start()
   send_in(tab, leaving_tom)
   wait(540ms * 32 - 100ms)
-  expect heard() == "" and tab.count(css(".ending")) == 0
+  expect heard() == "" and marked(tab) == "" and tab.count(css(".ending")) == 0
   wait(100ms)
   expect heard() == after_tom and not is_cut_off()
+  expect marked(tab) == after_tom
+  expect tab.is_visible("Bram, A♭2 to F3, 3 beats of breath, echoes C3")
   expect tab.count(css(".earned")) == 3
   expect tab.texts(css(".ending .figure"))[1..]
     == ["224 of 224 notes", "166 full chords; the best walk has 166"]
@@ -73,35 +83,38 @@ test "it lasts three beats at the walking pace" {
 test "a last note that's moved is echoed, after a hurried solo too" {
   tab = finish(["Tom", "Hugh", "Maud", "Otto", "Edie", "Nell", "Bram"])
   expect heard() == "Bram C3, Otto C3, Hugh C4, Tom C4, Maud C4, Edie C5, Nell C5"
-  expect not is_cut_off()
+  expect marked(tab) == heard() and not is_cut_off()
   expect tab.texts(css(".ending .figure"))[1] == "210 of 224 notes, 105 moved"
 }
 
 test "if the last note is lost, only the bells ring" {
-  _ = finish(["Hugh", "Maud", "Nell", "Pip", "Bram", "Otto", "Tom"])
-  expect heard() == "" and last_cues() == closing_bells()
+  tab = finish(["Hugh", "Maud", "Nell", "Pip", "Bram", "Otto", "Tom"])
+  expect heard() == "" and marked(tab) == "" and last_cues() == closing_bells()
 }
 
 test "of two octaves that are equally near the middle of his voice, Pip takes the lower" {
-  _ = finish(["Pip", "Nell", "Edie", "Maud", "Tom", "Hugh", "Otto"], carol: 3)
+  tab = finish(["Pip", "Nell", "Edie", "Maud", "Tom", "Hugh", "Otto"], carol: 3)
   expect heard() == "Otto A3, Hugh A3, Tom A3, Maud A4, Edie A4, Nell A4, Pip A4"
+  expect marked(tab) == heard()
 }
 
 test "Tom is silent when the last note is an E, since he has only F3 to E♭4" {
-  _ = finish(["Bram", "Hugh", "Tom", "Maud", "Edie", "Nell", "Pip"], carol: 6)
+  tab = finish(["Bram", "Hugh", "Tom", "Maud", "Edie", "Nell", "Pip"], carol: 6)
   expect heard() == "Bram E3, Hugh E3, Maud E4, Edie E4, Nell E5, Pip E5"
+  expect marked(tab) == heard()
 }
 
-test "a mute during the solo leaves nothing to hear, even once it's off" {
+test "a mute during the solo leaves the marks, but nothing to hear, even once it's off" {
   tab = start()
   send_in(tab, leaving_tom)
   tab.click("Mute")
   played = Speaker.play.calls.size
   hear_solo_out()
+  expect marked(tab) == after_tom
   wait(750ms)
   tab.click("Mute")
   wait(5s)
-  expect tab.count(css(".ending")) == 1 and Speaker.play.calls.size == played
+  expect marked(tab) == after_tom and Speaker.play.calls.size == played
 }
 
 test "muting, starting over or taking another carol cuts the echo off, for good" {
@@ -111,6 +124,7 @@ test "muting, starting over or taking another carol cuts the echo off, for good"
   button = each("Mute", "Start over", "Walk it again", "New carol", "Another carol")
   tab.click(button)
   expect is_cut_off()
+  expect marked(tab) == if button == "Mute" { after_tom } else { "" }
   if button == "Mute" { tab.click("Mute") }
   wait(5s)
   expect is_cut_off() and heard() == after_tom
@@ -125,7 +139,7 @@ test "nothing else that's done during the ending cuts the echo off, or brings it
   tab.click("How to play")
   tab.press("escape")
   wait(1m)
-  expect heard() == after_tom and not is_cut_off()
+  expect heard() == after_tom and marked(tab) == after_tom and not is_cut_off()
 }
 
 test "the same walk again ends with the same echo" {
@@ -134,10 +148,27 @@ test "the same walk again ends with the same echo" {
   hear_solo_out()
   wait(250ms)
   tab.click("Walk it again")
-  expect is_cut_off()
+  expect is_cut_off() and marked(tab) == ""
   tab.click("Start singing")
   send_in(tab, leaving_tom)
   expect heard() == after_tom
   hear_solo_out()
   expect heard() == "{after_tom}, {after_tom}" and not is_cut_off()
+  expect marked(tab) == after_tom
+}
+
+test "a mark lies on its singer's bar, level with the verses' notes of that pitch" {
+  set_time_limit(120s)
+  tab = finish(leaving_tom)
+  tab.resize(1280, 800)
+
+  // The solo ends on 60, and its bar is one semitone high.
+  note = tab.bounding_box(css(".verse:last-child .melody:last-of-type"))
+  for (name, pitch) in [("Bram", 48), ("Hugh", 60), ("Pip", 72)] {
+    range = ".range[aria-label^='{name},']"
+    (mark, bar) = (tab.bounding_box(css("{range} .echo")), tab.bounding_box(css("{range} .span")))
+    level = note.y + note.height * (0.5 + F64(60 - pitch))
+    expect (mark.y + mark.height / 2.0 - level).abs() < 1.0
+    expect mark.x < bar.x and bar.x + bar.width < mark.x + mark.width
+  }
 }

@@ -1,16 +1,9 @@
 import test_tabs { BrowserTab, css, open_tab, wait }
-import ./playing { QuietSpeaker, outside, send_in, start }
+import ./playing { QuietSpeaker, finish, outside, send_in, start }
 import ./score { Route }
 import ./speaker { Speaker }
 
 with test_tabs, Speaker = QuietSpeaker {}
-
-fn finish(order: [Str], carol: Int = 9) -> BrowserTab {
-  tab = start(carol)
-  send_in(tab, order)
-  tab.click("Hurry on")
-  tab
-}
 
 fn earned(tab: BrowserTab) -> List<Text> { tab.texts(css(".earned strong")) }
 

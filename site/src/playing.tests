@@ -38,3 +38,11 @@ pub fn send_in(tab: BrowserTab, names: [Str]) {
     wait(540ms * 4 + 50ms)
   }
 }
+
+// Sends these in, and hurries through the solo to the ending.
+pub fn finish(order: [Str], carol: Int = 9) -> BrowserTab {
+  tab = start(carol)
+  send_in(tab, order)
+  tab.click("Hurry on")
+  tab
+}
