@@ -10,7 +10,9 @@ pub view Help(on.close) {
       <h2 tabindex="-1" autofocus>"How to play"</h2>
       <p>
         "One singer goes in at each of seven doors. Press while they hold the lantern, or else "
-        "it’s whoever has it when time runs out. The one who’s left sings the last verse alone."
+        "it’s whoever has it when time runs out. The one who’s left sings the last verse alone. "
+        "If its last note is sung, the neighbors who can reach it in some octave echo it from "
+        "indoors, and their bars are marked at the pitch that each takes."
       </p>
       <h3>"Range and breath"</h3>
       <p>

@@ -50,6 +50,7 @@ test "the walk waits while the help is read" {
   tab.click("How to play")
   wait(1m)
   expect tab.is_visible("Range and breath") and tab.is_visible("Another octave")
+  expect tab.has_text(css(".help"), "echo it from indoors")
   tab.press("escape")
   expect not tab.is_visible("Range and breath")
   tab.click("Walk on")
