@@ -67,7 +67,8 @@ than three.
   last note was sung, as written or moved, and after a hurried solo too. Muting, starting over or
   taking another carol cuts it off, and unmuting doesn't bring it back.
 - While the ending is shown, "The voices" marks each echo's pitch on its singer's bar and in their
-  label, even if the sound is muted. The echo is in no verse, and counts for nothing.
+  label, even if the sound is muted. The echo is in no verse, and counts for nothing. A mark names
+  its pitch, and may cover the name of the note at that end of the bar.
 - A carol's number is always in the address, as in `?carol=9`, so a link or a bookmark gives the same
   puzzle. The pace and the mute are remembered. A walk isn't, so a reload goes back to its start.
 
@@ -87,8 +88,8 @@ call that panics or never ends.
   of it as written would. Of the heights that lose the fewest, it takes the nearest, and up before
   down. The next five rules hold whether it moved or not, at the height where it's sung.
   (`octaves.stet`, `rendition.stet`)
-- **No singer is given a note outside their range,** in the melody or the harmony, or the note that
-  they hum at a door. (`rendition.stet`, `cues.stet`)
+- **No singer is given a note outside their range,** in the melody or the harmony, the note that
+  they hum at a door, or the echo. (`rendition.stet`, `cues.stet`, `echo.stet`)
 - **Within a phrase, nobody sings for longer than their breath.** (`rendition.stet`)
 - **The melody is covered before any harmony.** There's never harmony under a note that nobody
   sings. A note is lost only if no singer could add it to their share of the melody, even by giving
@@ -104,6 +105,10 @@ call that panics or never ends.
   pitches. After a pause or a mute they also have the rest of a long note, and they never have any
   other. When each starts within the beat, how long it lasts, and that none is doubled, are only
   tested. (`cues.stet`)
+- **The echo is the solo's last note and no other,** and comes only if that was sung and the walk is
+  over. Everyone indoors who can reach it has it, in the octave nearest the middle of their voice or
+  the lower of two, and the soloist doesn't. The speaker's cues for the end have those singers at
+  those pitches, and no other voice. (`echo.stet`, `cues.stet`)
 - **A forecast is exact.** Given enough singers, some choir of the verse's size would lose and move
   just the notes that it marks, to just those pitches. None would lose fewer, or lose as few and move
   fewer. (`outlook.stet`, `rendition.stet`)
@@ -135,9 +140,12 @@ These are only tested.
   records two whole walks in Chromium, with a track for each singer. It measures each note's pitch
   to the nearest semitone, and its start and end to within a tenth of a second. It also listens to
   a press, a pause and a mute, and game.tests compares the cues with the picture through random runs
-  of those. Nothing judges the timbre, the balance, the bells or the footsteps. A note that's
-  sounding when the pace changes keeps its length, and after a mute the sound is back on the next
-  beat.
+  of those. Nothing judges the timbre, the bells, the footsteps or any balance but the echo's. A
+  note that's sounding when the pace changes keeps its length, and after a mute the sound is back on
+  the next beat.
+- That the echo comes once in a walk, with the bells, on its vowel and for three beats, what cuts it
+  off, and that the marks and labels match it. One of the recorded walks has an echo, which has to
+  be at most 60% as loud as the soloist, and the other has none.
 - How spare breath is spent, that whatever is sung belongs to the chord, and that each holder hums
   at a door. Five carols pin who has the melody in every choir, and all that duets and solos sing,
   when no phrase moves. That a moved phrase has the very singers and harmony that it would have had
@@ -147,8 +155,8 @@ These are only tested.
   walks, the notes that are drawn and counted as moved are compared with what the speaker is given.
 - That the page gives the rules the right singers and presses, and draws what they decided.
 
-The relay, the octaves, the full chords, the forecasts and the best way home are also compared with
-plain searches on real carols, in case a claim has the rule wrong.
+The relay, the octaves, the full chords, the echo, the forecasts and the best way home are also
+compared with plain searches on real carols, in case a claim has the rule wrong.
 
 ## The code
 
@@ -156,7 +164,7 @@ It's all in site/src, with the longer proofs in site/src/proofs.
 
 | Job | Files |
 |-|-|
-| The rules | `walk`, `singers`, `music`, `sheet`, `relay`, `octaves`, `harmony`, `arrange`, `rendition` |
+| The rules | `walk`, `singers`, `music`, `sheet`, `relay`, `octaves`, `harmony`, `arrange`, `rendition`, `echo` |
 | Composing | `tune`, `lyrics`, `setting`, `carol`, `draws` |
 | Pinning a carol, for the tests | `transcript` |
 | Looking ahead, and scoring | `outlook`, `score`, `verdict` |
