@@ -74,23 +74,25 @@ than three.
 
 ## The rules, and what's proved
 
-These are proved for every tune, every choir and every run of presses. A proof says nothing of a
-call that panics or never ends.
+The rules below are proved for every tune, every choir and every run of presses, though a proof says
+nothing of a call that panics or never ends. The page around them is only tested: that it gives them
+the right verse, singers and presses, and that it draws and plays what they decide.
 
 - **Exactly one singer leaves at each door.** A press there sends in the lantern holder, and a press
-  anywhere else changes nothing. If nobody presses, the last holder goes, and that's who was
-  foretold. The lantern goes down the line in order. No door or verse is skipped, nobody leaves
-  twice, and the walk ends with one singer out. (`walk.stet`)
+  anywhere else changes nothing. If nobody presses, the last holder goes, and that's the singer whom
+  the door named. Whenever a beat ends with nobody leaving, the lantern passes to the next in line.
+  No door or verse is skipped, nobody leaves twice, and the walk ends with one singer out.
+  (`walk.stet`)
 - **A verse is sung as it's written, but for each phrase's octave.** Every note comes in its turn,
   with its own words and chord, and is either lost or has exactly one singer on the melody. Only the
   choir sings, and nobody has two notes at once. (`rendition.stet`)
 - **A phrase moves only whole, and only if that saves a note.** It then loses fewer than any sharing
-  of it as written would. Of the heights that lose the fewest, it takes the nearest, and up before
-  down. The next five rules hold whether it moved or not, at the height where it's sung.
-  (`octaves.stet`, `rendition.stet`)
+  of it as written would. Of the octaves that lose the fewest, it takes the nearest, and up before
+  down. The next five rules hold in the octave where it's sung. (`octaves.stet`, `rendition.stet`)
 - **No singer is given a note outside their range,** in the melody or the harmony, the note that
   they hum at a door, or the echo. (`rendition.stet`, `cues.stet`, `echo.stet`)
-- **Within a phrase, nobody sings for longer than their breath.** (`rendition.stet`)
+- **Within a phrase, nobody goes longer than their breath without a rest.** Sitting out one note,
+  however short, counts as a rest. (`rendition.stet`)
 - **The melody is covered before any harmony.** There's never harmony under a note that nobody
   sings. A note is lost only if no singer could add it to their share of the melody, even by giving
   up all their harmony. If one singer has the range and the breath for a whole phrase, none of it is
@@ -99,34 +101,34 @@ call that panics or never ends.
   (`relay.stet`, `octaves.stet`, `rendition.stet`)
 - **Each phrase has the most full chords that its melody allows.** With the same singer on each
   note of the melody, no other harmony within the singers' ranges and breath has more. A chord is
-  full when its root, third and fifth are all sung. (`harmony.stet`, `arrange.stet`,
-  `rendition.stet`)
-- **On each beat of a verse, the speaker's cues have the voices that begin on it,** at their own
-  pitches. After a pause or a mute they also have the rest of a long note, and they never have any
-  other. When each starts within the beat, how long it lasts, and that none is doubled, are only
-  tested. (`cues.stet`)
+  full when all three of its tones are sung. That those are its root, third and fifth is only tested.
+  (`harmony.stet`, `arrange.stet`, `rendition.stet`)
+- **On each beat of a verse, the synthesizer is asked for just the notes that begin on it,** each
+  with its own singer and pitch. After a pause or a mute, it's also asked for the rest of a long
+  note. When a note starts within the beat, how long it lasts, and that none is asked for twice, are
+  only tested. (`cues.stet`)
 - **The echo is the solo's last note and no other,** and comes only if that was sung and the walk is
-  over. Everyone indoors who can reach it has it, in the octave nearest the middle of their voice or
-  the lower of two, and the soloist doesn't. The speaker's cues for the end have those singers at
-  those pitches, and no other voice. (`echo.stet`, `cues.stet`)
-- **A forecast is exact.** Given enough singers, some choir of the verse's size would lose and move
-  just the notes that it marks, to just those pitches. None would lose fewer, or lose as few and move
-  fewer. (`outlook.stet`, `rendition.stet`)
-- **The best way home is the best.** No order of leaving has fewer notes that are lost or moved, or
-  as few with more full chords. A walk gets the second star exactly when it has none, and the third
-  when no order beats it either. (`score.stet`, `verdict.stet`)
-- **A walk's tally is what was sung.** The notes that are counted as lost are just those that go
-  unsung, those counted as moved are just those whose melody is sung at another pitch than the
-  written one, and the chords that are counted as full are just those that are sung in full. A verse
-  has a lost or a moved note exactly when it would have lost one as written. (`score.stet`,
-  `verdict.stet`)
-- **A carol has eight verses and all eight singers,** and a name finds that singer's own voice.
-  (`carol.stet`)
-- **Composing reads no clock and no outside randomness,** and never calls `Rng.choice`, `between`
-  or `chance`, whose answers a later Stet may change. (`carol.stet`, `draws.stet`)
+  over. Everyone indoors who can reach it sings it, in the octave nearest the middle of their voice,
+  or the lower of two that are equally near. The soloist doesn't. At the end, the synthesizer is
+  asked for those singers at those pitches, and no other voice. (`echo.stet`, `cues.stet`)
+- **A forecast is the best case for that verse by itself.** Given enough singers to choose from,
+  some choir of the verse's size would lose and move just the notes that it marks, to just those
+  pitches. No such choir would lose fewer, or lose as few and move fewer. It doesn't promise that one
+  walk can get the best case in every verse. (`outlook.stet`, `rendition.stet`)
+- **No order of leaving beats the best way home.** None has fewer notes that are lost or moved, or
+  as few with more full chords. A walk gets the second star exactly when it loses and moves no note,
+  and the third when, as well as that, no order beats it. (`score.stet`, `verdict.stet`)
+- **A walk's totals match its verses.** They count the notes that go unsung, the notes whose melody
+  is sung at another pitch than the written one, and the chords that are sung in full. A verse has a
+  lost or a moved note exactly when it would have lost one as written. (`score.stet`, `verdict.stet`)
+- **A carol has eight verses and all eight singers,** and looking a singer up by name gives their
+  own range and breath. (`carol.stet`)
+- **A carol doesn't depend on the time or on chance.** Composing reads no clock and no outside
+  randomness. It also never calls `Rng.choice`, `between` or `chance`, whose answers a later Stet may
+  change. (`carol.stet`, `draws.stet`)
 
-These are checked on every call: that nobody is in a choir twice, and that a carol that's judged
-has eight verses.
+Two things are checked on every call: that nobody is in a choir twice, and that a carol has eight
+verses when a walk on it is scored.
 
 These are only tested.
 
@@ -139,10 +141,10 @@ These are only tested.
 - **What's heard is what's drawn, and everyone breathes between phrases.** site/test/listen.py
   records two whole walks in Chromium, with a track for each singer. It measures each note's pitch
   to the nearest semitone, and its start and end to within a tenth of a second. It also listens to
-  a press, a pause and a mute, and game.tests compares the cues with the picture through random runs
-  of those. Nothing judges the timbre, the bells, the footsteps or any balance but the echo's. A
-  note that's sounding when the pace changes keeps its length, and after a mute the sound is back on
-  the next beat.
+  a press, a pause and a mute, and game.tests compares the notes that are asked for with the picture
+  through random runs of those. Nothing judges the timbre, the bells, the footsteps or any balance
+  but the echo's. A note that's sounding when the pace changes keeps its length, and after a mute
+  the sound is back on the next beat.
 - That the echo comes once in a walk, with the bells, on its vowel and for three beats, what cuts it
   off, and that the marks and labels match it. One of the recorded walks has an echo, which has to
   be at most 60% as loud as the soloist, and the other has none.
@@ -152,8 +154,8 @@ These are only tested.
   if written at that height.
 - The wait after a click on "Walk on", with a mouse, a finger, a screen reader's click and the keys.
 - The first star, and the counts and the words that the chart and the ending show. For three whole
-  walks, the notes that are drawn and counted as moved are compared with what the speaker is given.
-- That the page gives the rules the right singers and presses, and draws what they decided.
+  walks, the notes that are drawn and counted as moved are compared with those that the synthesizer
+  is asked for.
 
 The relay, the octaves, the full chords, the echo, the forecasts and the best way home are also
 compared with plain searches on real carols, in case a claim has the rule wrong.
