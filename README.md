@@ -18,14 +18,6 @@ on four cores.
 
 It's written in Stet, whose pages are experimental. It has been tried only in Chromium.
 
-## Open question
-
-**Should a neighbor echo a note that they can't reach in any octave?** The echo was asked of all who
-went in, but the spec gives no singer a note outside their range, and some ranges are narrower than
-an octave. The spec's rule is kept, so such a neighbor stays silent and unmarked. Carol 6 ends on an
-E, and Tom has only F3 to E♭4. Of the first 2,000 carols, 547 have such a singer, and none has more
-than three.
-
 ## Playing
 
 - At a door, press the big button or **Space** to send in whoever has the lantern. You have sixteen
@@ -62,7 +54,7 @@ than three.
   if they were all as written.
 - When the solo ends, the neighbors who went in echo its last note, softly and on its vowel, while
   the soloist listens. Each takes the octave that's nearest the middle of their voice, or the lower
-  of two that are equally near. One who can't reach it in any octave stays silent.
+  of two that are equally near. One who can't reach it in any octave stays silent and unmarked.
 - The echo starts with the closing bells, and lasts three beats at the walking pace. It comes if the
   last note was sung, as written or moved, and after a hurried solo too. Muting, starting over or
   taking another carol cuts it off, and unmuting doesn't bring it back.
