@@ -1,6 +1,7 @@
 // A finger on the big button, which may be a tap or the start of a swipe.
 import test_tabs { BrowserTab, css, open_blank_tab, wait }
 import ./playing { QuietSpeaker, holder, outside }
+import ./singers { Caroler }
 import ./speaker { Speaker }
 
 with test_tabs, Speaker = QuietSpeaker {}
@@ -83,4 +84,102 @@ test "Space counts at once under a finger, which then sends nobody in, even at t
 
   tab.finger_up()
   expect outside(tab) == "Otto Hugh Tom Maud Edie Nell Pip"
+}
+
+test "the lantern waits for every finger, and a tap by any of them counts" {
+  tab = at_first_door("Stride")
+  put_finger_down(tab)
+  wait(1s)
+  tab.finger_down(css("#press"), 250.0, 28.0, finger: 2)
+  wait(1s)
+  expect holder(tab) == "Bram" and outside(tab) == everyone
+  for finger in each([1, 2], [2, 1]) {
+    tab.finger_up(finger: finger)
+    expect outside(tab) == "Otto Hugh Tom Maud Edie Nell Pip"
+  }
+}
+
+// A door at Stride, worked out from the rule. Time goes by in thirds of a beat.
+data Door { thirds: Int = 0, is_waiting: Bool = false, gone_in: Caroler? = none }
+
+fn Door.holder(self) -> Caroler { Caroler.all[@thirds / 3 % 8] }
+
+fn Door.send_in(edit self) {
+  if @gone_in is none { @gone_in = @holder() }
+}
+
+fn Door.pass_time(edit self, thirds: Int) {
+  wait(160ms * thirds)
+  for _ in 0..thirds {
+    if @is_waiting { return }
+    if @thirds == 16 * 3 - 1 { @send_in() } else { @thirds += 1 }
+  }
+}
+
+fn Door.compare(self, tab: BrowserTab) {
+  expect outside(tab) == Caroler.all.filter(who => who != @gone_in).map(who => who.title).join(" ")
+  if @gone_in is none { expect holder(tab) == @holder().title }
+}
+
+table Heading | x: F64 | y: F64 {
+  up          | 0.0    | -1.0
+  down        | 0.0    | 1.0
+  right       | 1.0    | 0.0
+  aslant      | -0.6   | -0.8
+}
+
+// A wobble is under 10 pixels. A stray is over, though a browser may not scroll for a short one.
+type Stray = Int where 12 <= it <= 60
+type Rest = Int where 1 <= it <= 12
+type Meanwhile = rest(Rest) | wobble(Heading) | stray(Heading, Stray) | pause | space | mouse
+
+fn slide(tab: BrowserTab, heading: Heading, pixels: F64) {
+  tab.finger_move(css("#press"), 100.0 + heading.x * pixels, 28.0 + heading.y * pixels)
+}
+
+type Arrival = Int where 0 <= it < 16 * 3
+
+test "a touch stops the door's time, and sends the holder in only if it's a tap" (
+  arrival: Arrival,
+  events: [Meanwhile; 3],
+  is_cancelled: Bool,
+) {
+  set_time_limit(120s)
+  tab = at_first_door("Stride")
+  var door = Door {}
+
+  // This keeps each look clear of the moment when a beat ends.
+  wait(50ms)
+  door.pass_time(arrival)
+  put_finger_down(tab)
+  door.is_waiting = true
+  for event in events {
+    door.compare(tab)
+    match event {
+      :rest(thirds) => door.pass_time(thirds)
+      :wobble(heading) => slide(tab, heading, 8.0)
+      :stray(heading, pixels) => {
+        slide(tab, heading, F64(pixels))
+        door.is_waiting = false
+      }
+      :pause => {
+        tab.press("p")
+        tab.press("p")
+        wait(50ms)
+        door = Door { ..door, thirds: door.thirds / 3 * 3, is_waiting: false }
+      }
+      :space | :mouse => {
+        if event == :space { tab.press("space") } else { tab.click(css("#press")) }
+        door.send_in()
+      }
+    }
+  }
+
+  if is_cancelled { tab.cancel_touch() } else { tab.finger_up() }
+  if door.is_waiting and not is_cancelled { door.send_in() }
+  door.is_waiting = false
+  for _ in 0..4 {
+    door.compare(tab)
+    door.pass_time(1)
+  }
 }
