@@ -21,7 +21,14 @@ It's written in Stet, whose pages are experimental. It has been tried only in Ch
 ## Playing
 
 - At a door, press the big button or **Space** to send in whoever has the lantern. You have sixteen
-  beats, and a press counts as it goes down.
+  beats, and the mouse and the keys count as they go down.
+- A finger counts as it lifts, so that a swipe from the button scrolls the page and never chooses who
+  goes. If it goes down while the button offers to send someone in, the lantern and the door's time
+  wait. If it lifts without having moved over 10 pixels, that holder goes in. If it moves farther,
+  or the touch is cancelled, or the walk is paused or started over, it sends nobody in and the wait
+  ends. After a swipe or a cancelled touch, the beat has just the time left that it had before.
+- A key or the mouse still counts under a finger, which then sends nobody else in. With several
+  fingers down, the door waits for them all, and the first tap counts. A pen is taken for a finger.
 - For 0.3 seconds after a click or a tap on "Walk on" at a door, another click or tap sends nobody
   in, and the button says "Walking on…". The holder then still has a whole beat. Going on by the
   keyboard has no such wait, and a key's press always counts.
@@ -144,6 +151,8 @@ These are only tested.
   at a door. Five carols pin who has the melody in every choir, and all that duets and solos sing,
   when no phrase moves. That a moved phrase has the very singers and harmony that it would have had
   if written at that height.
+- **A swipe never chooses who goes.** Eighty random touches, at any moment of a door and among pauses,
+  keys and clicks, are compared with a model of the rule. No test uses a pen.
 - The wait after a click on "Walk on", with a mouse, a finger, a screen reader's click and the keys.
 - The first star, and the counts and the words that the chart and the ending show. For three whole
   walks, the notes that are drawn and counted as moved are compared with those that the synthesizer

@@ -16,7 +16,7 @@
   user-select: none;
 }
 
-.press.at-door { background: var(--holder); box-shadow: 0 0 1.6rem -0.3rem var(--holder); touch-action: none; }
+.press.at-door { background: var(--holder); box-shadow: 0 0 1.6rem -0.3rem var(--holder); }
 .press[aria-disabled="true"] { background: #ffffff12; color: var(--faint); font-weight: 400; opacity: 1; cursor: default; }
 
 /* This burns down as the beats at a doorstep run out. */

@@ -1,5 +1,7 @@
 // A finger on the big button, which may be a tap or the start of a swipe.
+import random { Rng }
 import test_tabs { BrowserTab, css, open_blank_tab, wait }
+import ./draws { pick }
 import ./playing { QuietSpeaker, holder, outside }
 import ./singers { Caroler }
 import ./speaker { Speaker }
@@ -129,37 +131,29 @@ table Heading | x: F64 | y: F64 {
 }
 
 // A wobble is under 10 pixels. A stray is over, though a browser may not scroll for a short one.
-type Stray = Int where 12 <= it <= 60
-type Rest = Int where 1 <= it <= 12
-type Meanwhile = rest(Rest) | wobble(Heading) | stray(Heading, Stray) | pause | space | mouse
+type Meanwhile = rest | wobble | stray | pause | space | mouse
 
 fn slide(tab: BrowserTab, heading: Heading, pixels: F64) {
   tab.finger_move(css("#press"), 100.0 + heading.x * pixels, 28.0 + heading.y * pixels)
 }
 
-type Arrival = Int where 0 <= it < 16 * 3
-
-test "a touch stops the door's time, and sends the holder in only if it's a tap" (
-  arrival: Arrival,
-  events: [Meanwhile; 3],
-  is_cancelled: Bool,
-) {
-  set_time_limit(120s)
-  tab = at_first_door("Stride")
+fn touch_at_random(tab: BrowserTab, edit rng: Rng) {
   var door = Door {}
 
   // This keeps each look clear of the moment when a beat ends.
   wait(50ms)
-  door.pass_time(arrival)
+  door.pass_time(rng.below(16 * 3))
   put_finger_down(tab)
   door.is_waiting = true
-  for event in events {
+  for _ in 0..rng.below(4) {
     door.compare(tab)
+    event = pick(edit rng, Meanwhile.all)
+    heading = pick(edit rng, Heading.all)
     match event {
-      :rest(thirds) => door.pass_time(thirds)
-      :wobble(heading) => slide(tab, heading, 8.0)
-      :stray(heading, pixels) => {
-        slide(tab, heading, F64(pixels))
+      :rest => door.pass_time(1 + rng.below(12))
+      :wobble => slide(tab, heading, 8.0)
+      :stray => {
+        slide(tab, heading, pick(edit rng, [12.0, 60.0]))
         door.is_waiting = false
       }
       :pause => {
@@ -175,11 +169,23 @@ test "a touch stops the door's time, and sends the holder in only if it's a tap"
     }
   }
 
+  is_cancelled = rng.below(3) == 0
   if is_cancelled { tab.cancel_touch() } else { tab.finger_up() }
   if door.is_waiting and not is_cancelled { door.send_in() }
   door.is_waiting = false
   for _ in 0..4 {
     door.compare(tab)
     door.pass_time(1)
+  }
+}
+
+// The touches come from a seed, since a new tab for each generated one would take minutes.
+test "a touch stops the door's time, and sends the holder in only if it's a tap" {
+  set_time_limit(120s)
+  var rng = random.new(each(0..8))
+  tab = at_first_door("Stride")
+  for _ in 0..10 {
+    touch_at_random(tab, edit rng)
+    for label in ["Start over", "Start singing", "Hurry on"] { tab.click(label) }
   }
 }

@@ -14,6 +14,9 @@ pub type Motion = waiting | walking | paused
 // A second click within this time may be the other half of a double click.
 const settling_time = 300ms
 
+// A finger that moves more than this many pixels is swiping.
+const tap_radius = 10.0
+
 pub var song = compose(linked_number() else random_number())
 pub var walk = Walk()
 pub var motion = Motion.waiting
@@ -28,6 +31,13 @@ var was_hushed = false
 
 // Whether a click has only just ended a pause at a door.
 var is_settling = false
+
+// Where each finger went down on the big button, for as long as it may yet send the holder in.
+var fingers = Map<Int, (F64, F64)>()
+pub live is_touched = not @fingers.is_empty()
+
+// A touch never outlasts the offer that it began on.
+tested claim if @is_touched { @can_click_to_send }
 
 pub live is_walking = @motion == :walking and @walk.stage != :finished
 pub live is_at_door = @is_walking and @walk.stage == :doorstep
@@ -75,6 +85,7 @@ fn hush() {
 
 pub fn start_over() {
   hush()
+  @fingers.clear()
   @walk = Walk()
   @motion = :waiting
   @attempt += 1
@@ -94,6 +105,7 @@ pub fn walk_on(by_click: Bool = false) {
 pub fn pause() {
   if not @is_walking { return }
   hush()
+  @fingers.clear()
   @motion = :paused
 }
 
@@ -102,14 +114,32 @@ pub fn press() {
   if @is_walking { send_holder_in() } else { walk_on() }
 }
 
-// Its job for a click or a tap.
+// Its job for a click.
 pub fn click() {
   if not @is_walking { walk_on(by_click: true) } else if @can_click_to_send { send_holder_in() }
 }
 
+// A tap and a swipe begin alike, so the door waits to see which this is.
+pub fn put_finger_down(finger: PointerEvent) {
+  if @can_click_to_send { @fingers[finger.id] = (finger.client_x, finger.client_y) }
+}
+
+pub fn move_finger(finger: PointerEvent) {
+  (x, y) = @fingers.get(finger.id) else return
+  if (finger.client_x - x).hypot(finger.client_y - y) > tap_radius { forget_finger(finger) }
+}
+
+pub fn lift_finger(finger: PointerEvent) {
+  move_finger(finger)
+  if @fingers.has(finger.id) { send_holder_in() }
+}
+
+pub fn forget_finger(finger: PointerEvent) { _ = @fingers.swap_remove(finger.id) }
+
 fn send_holder_in() {
   if not @is_at_door { return }
   hush()
+  @fingers.clear()
   @walk.press()
   @is_settling = false
   @interruptions += 1
@@ -150,11 +180,22 @@ task keep_time {
     half_beat = @beat_length / 2
     for is_second_half in [false, true] {
       @is_offbeat = is_second_half
-      due += half_beat
-      await sleep(due - Clock.monotonic())
+      due = await wait_until(due + half_beat)
     }
 
     @walk.advance()
+  }
+}
+
+// Time stands still under a finger, so this returns the deadline as fingers have put it back.
+fn wait_until(deadline: MonotonicTime) -> MonotonicTime {
+  var due = deadline
+  loop {
+    await race(() => await sleep(due - Clock.monotonic()), () => { await until @is_touched })
+    if not @is_touched { return due }
+    time_left = due - Clock.monotonic()
+    await until not @is_touched
+    due = Clock.monotonic() + time_left
   }
 }
 
