@@ -58,3 +58,11 @@ test "hurrying does nothing at a door, or in a pause" {
   tab.press("h")
   expect tab.is_visible("Send Bram in")
 }
+
+test "Space starts the carol that a click on New carol brought" {
+  tab = open_tab("/?carol=9")
+  tab.click("New carol")
+  chosen = tab.address()
+  tab.press("space")
+  expect tab.address() == chosen and tab.is_visible("Next door in 32")
+}
