@@ -1,4 +1,4 @@
-import test_tabs { css, open_tab, wait }
+import test_tabs { BrowserTab, css, open_tab, wait }
 import ./playing { QuietSpeaker, holder, outside, start }
 import ./speaker { Speaker }
 
@@ -65,4 +65,50 @@ test "Space starts the carol that a click on New carol brought" {
   chosen = tab.address()
   tab.press("space")
   expect tab.address() == chosen and tab.is_visible("Next door in 32")
+}
+
+type Occasion = fresh | in_verse | at_door | paused | paused_at_door | started_over | ending
+type Way = mouse | finger | screen_reader | enter | space
+
+fn come_to(occasion: Occasion) -> BrowserTab {
+  tab = if occasion == :fresh { open_tab("/?carol=9") } else { start() }
+  if occasion is :at_door | :paused_at_door { tab.click("Hurry on") }
+  if occasion is :paused | :paused_at_door | :started_over { tab.click("Pause") }
+  if occasion == :started_over { tab.click("Start over") }
+  if occasion == :ending { wait(5m) }
+  tab
+}
+
+fn press_by(tab: BrowserTab, way: Way, label: Str) {
+  match way {
+    :mouse => tab.click(label)
+    :finger => tab.tap(label)
+    :screen_reader => {
+      tab.focus(label)
+      tab.fire_event(label, "click")
+    }
+    :enter | :space => tab.press_in(label, way.name)
+  }
+}
+
+test "whenever and however a new carol is taken, Space then starts it" {
+  set_time_limit(120s)
+  (occasion, way) = (each(Occasion.all), each(Way.all))
+
+  // On the walk, Space is the big button wherever the focus is, so it can't take a carol.
+  if way == :space and occasion is :in_verse | :at_door { return }
+  label = if occasion == :ending { each("New carol", "Another carol") } else { "New carol" }
+  tab = come_to(occasion)
+  press_by(tab, way, label)
+  chosen = tab.address()
+  expect chosen != "/?carol=9" and tab.is_visible("Start singing")
+  tab.press("space")
+  expect tab.address() == chosen and tab.is_visible("Next door in 32")
+}
+
+test "after a new carol, Space still works another button that's given the focus" {
+  tab = open_tab("/?carol=9")
+  tab.click("New carol")
+  tab.press_in("Mute", "space")
+  expect tab.attribute("Mute", "aria-pressed") == "true" and tab.is_visible("Start singing")
 }
