@@ -32,6 +32,8 @@ It's written in Stet, whose pages are experimental. It has been tried only in Ch
 - For 0.3 seconds after a click or a tap on "Walk on" at a door, another click or tap sends nobody
   in, and the button says "Walking on…". The holder then still has a whole beat. Going on by the
   keyboard has no such wait, and a key's press always counts.
+- Whenever and however a new carol is taken, the big button gets the focus, so Space starts that
+  carol. Before a walk, Space presses any other button that you've moved to.
 - **P** pauses, **H** hurries to the end of a verse, and **M** mutes.
 - The choir takes a phrase up or down by whole octaves if that saves a note. All of it moves
   together, with the same words and chords, and each phrase is decided by itself. They take the

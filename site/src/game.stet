@@ -1,4 +1,5 @@
 // The game that's being played, and the clock that moves it on.
+import browser
 import router
 import ./carol { Carol, Number, compose, highest_number }
 import ./cues
@@ -94,6 +95,10 @@ pub fn start_over() {
 pub fn compose_another() {
   @song = compose(random_number())
   start_over()
+
+  // If the focus stayed on the button that asked for this carol, Space would replace it. At the
+  // ending there's no big button yet, and it takes the focus as it appears.
+  if document.get_element_by_id("press") is some(button) { button.focus(prevent_scroll: true) }
 }
 
 pub fn walk_on(by_click: Bool = false) {

@@ -1,5 +1,5 @@
 import test_tabs { BrowserTab, css, open_tab, wait }
-import ./playing { QuietSpeaker, holder, outside, start }
+import ./playing { QuietSpeaker, holder, outside, send_in, start }
 import ./speaker { Speaker }
 
 with test_tabs, Speaker = QuietSpeaker {}
@@ -75,7 +75,11 @@ fn come_to(occasion: Occasion) -> BrowserTab {
   if occasion is :at_door | :paused_at_door { tab.click("Hurry on") }
   if occasion is :paused | :paused_at_door | :started_over { tab.click("Pause") }
   if occasion == :started_over { tab.click("Start over") }
-  if occasion == :ending { wait(5m) }
+  if occasion == :ending {
+    send_in(tab, ["Bram", "Tom", "Otto", "Nell", "Hugh", "Edie", "Maud"])
+    tab.click("Hurry on")
+  }
+
   tab
 }
 
@@ -111,4 +115,13 @@ test "after a new carol, Space still works another button that's given the focus
   tab.click("New carol")
   tab.press_in("Mute", "space")
   expect tab.attribute("Mute", "aria-pressed") == "true" and tab.is_visible("Start singing")
+}
+
+test "in a short window, New carol stays under the pointer that clicked it" {
+  tab = open_tab("/?carol=9")
+  tab.resize(740, 300)
+  tab.hover("New carol")
+  before = tab.bounding_box("New carol")
+  tab.click("New carol")
+  expect tab.is_focused("Start singing") and tab.bounding_box("New carol").overlaps(before)
 }
