@@ -4,7 +4,7 @@
 
 const sampleRate = 16000;
 const singerCount = 8;
-const paces = { Amble: { walking: 0.66, door: 1.3 }, Stride: { walking: 0.44, door: 0.48 } };
+const paces = { Amble: { walking: 0.66, door: 1.3 }, Walk: { walking: 0.54, door: 0.8 }, Stride: { walking: 0.44, door: 0.48 } };
 const query = new URLSearchParams(location.search);
 const paceName = query.get("pace");
 const isInterrupted = query.has("interrupted");
@@ -34,7 +34,15 @@ const loudspeakers = new GainNode(studio);
 tracks.connect(studio.destination);
 loudspeakers.connect(tracks, 0, singerCount);
 const resume = studio.resume.bind(studio);
-Object.defineProperties(studio, { destination: { value: loudspeakers }, resume: { value: async () => {} } });
+
+// While the audio is suspended its clock stands still, and a call to `resume` waits.
+let suspension = null;
+const gaps = [];
+Object.defineProperties(studio, {
+  destination: { value: loudspeakers },
+  state: { get: () => (suspension ? "suspended" : "running") },
+  resume: { value: async () => suspension?.promise },
+});
 window.AudioContext = function () { return studio; };
 
 // The singers stand from left to right, so a voice is known by where it comes from.
@@ -60,9 +68,10 @@ window.setTimeout = (run, ms = 0) => {
   return lastTimer;
 };
 
-async function recordUntil(time) {
-  now = time;
-  if (time <= studio.currentTime) return;
+async function recordUntil(pageTime) {
+  now = pageTime;
+  const time = gaps.reduce((rest, gap) => rest - gap.length, pageTime);
+  if (suspension || time <= studio.currentTime) return;
   const suspended = studio.suspend(time);
   if (recording) resume(); else recording = studio.startRendering();
   await suspended;
@@ -77,6 +86,34 @@ async function playUntil(time) {
     await recordUntil(timer.due);
     timer.run();
   }
+}
+
+async function suspendAudio() {
+  suspension = { ...Promise.withResolvers(), from: now };
+  studio.dispatchEvent(new Event("statechange"));
+  await settle();
+}
+
+async function resumeAudio() {
+  gaps.push({ at: studio.currentTime, length: now - suspension.from });
+  suspension.resolve();
+  suspension = null;
+  studio.dispatchEvent(new Event("statechange"));
+  await settle();
+}
+
+// What came from the loudspeakers, by the page's clock. Each suspension leaves a silence in it.
+async function finishRecording() {
+  resume();
+  const recorded = (await recording).getChannelData(singerCount);
+  const mix = new Float32Array(recorded.length);
+  let from = 0, delay = 0;
+  for (const gap of [...gaps, { at: now, length: 0 }]) {
+    mix.set(cut(recorded, from, Math.min(gap.at, now - delay)), Math.round((from + delay) * sampleRate));
+    [from, delay] = [gap.at, delay + gap.length];
+  }
+
+  return mix;
 }
 
 // ---- What the page shows ----
@@ -270,12 +307,47 @@ async function listenToInterruptions() {
   await click("Send Bram in");
   await check("a hum after its singer is sent in", 48, false);
 
-  resume();
-  const mix = (await recording).getChannelData(singerCount);
+  const mix = await finishRecording();
   const faults = checks
     .filter(({ pitch, isHeard, from }) => levelAt(pitch, cut(mix, from, from + 0.1)) > audible / 2 !== isHeard)
     .map(({ what, isHeard }) => `${what} ${isHeard ? "isn't heard" : "is still heard"}`);
   return { heard: `${checks.length} moments`, faults };
+}
+
+// When each beat of a walk with no presses is drawn.
+const beatTimes = Array.from({ length: 7 * 52 + 33 }, (_, beat) => {
+  const atDoor = Math.min(Math.max((beat % 52) - 32, 0), 16);
+  return Math.floor(beat / 52) * verseToVerse + ((beat % 52) - atDoor) * pace.walking + atDoor * pace.door;
+});
+
+// Once the audio is back, there's silence until the next beat, and then the melody that's drawn.
+async function listenToSuspensions(spans) {
+  for (const [from, to] of spans) {
+    await playUntil(from);
+    await suspendAudio();
+    await playUntil(to);
+    await resumeAudio();
+  }
+
+  await playUntil(walkLength);
+  const mix = await finishRecording();
+  const melody = singersShown().flatMap(notesDrawn).filter((note) => note.isMelody);
+  const ending = (note) => cut(mix, note.held - 0.1, note.held);
+  const undisturbed = melody.filter((note) => spans.every(([from, to]) => note.held < from || to + 1 < note.from));
+  const usual = undisturbed.map((note) => level(ending(note)));
+  const faults = [];
+  for (const [from, to] of spans) {
+    const say = (fault) => faults.push(`after a suspension from ${from.toFixed(2)} to ${to.toFixed(2)}, ${fault}`);
+    const next = beatTimes.find((time) => time > to) ?? walkLength;
+    if (level(cut(mix, to + 0.01, next + 0.02)) > audible / 100) say("a beat that has passed is heard");
+    for (const note of melody.filter((it) => next + latency + 0.15 < it.held && it.held < next + 1.2)) {
+      const loudness = level(ending(note));
+      if (levelAt(note.pitch, ending(note)) < audible / 2) say(`${note.name} isn't heard`);
+      if (loudness > 1.1 * Math.max(...usual) || loudness < 0.9 * Math.min(...usual)) say(`${note.name} isn't as loud as usual`);
+    }
+  }
+
+  return { heard: `the walk go on after ${spans.length} suspensions`, faults: faults.slice(0, 10) };
 }
 
 async function listen() {
@@ -283,6 +355,7 @@ async function listen() {
   document.documentElement.style.display = "none";
   await click(paceName);
   await click("Start singing");
+  if (query.has("suspended")) return listenToSuspensions([[2, 12]]);
   return isInterrupted ? listenToInterruptions() : listenToWholeWalk();
 }
 

@@ -17,7 +17,12 @@ from urllib.parse import unquote
 
 # The fastest pace has the shortest notes. The slowest shows that lengths follow the pace.
 # The first walk loses its last note, so it has no echo.
-WALKS = ["carol=3&pace=Stride", "carol=9&pace=Amble&echoed", "carol=9&pace=Amble&interrupted"]
+WALKS = [
+    "carol=3&pace=Stride",
+    "carol=9&pace=Amble&echoed",
+    "carol=9&pace=Amble&interrupted",
+    "carol=9&pace=Walk&suspended",
+]
 SECONDS_ALLOWED = 240
 
 site = Path(os.environ["SITE"])
