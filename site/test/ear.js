@@ -54,7 +54,7 @@ window.StereoPannerNode = class extends StereoPannerNode {
 };
 
 // An echo would hide how soon a note stops.
-if (isInterrupted) window.ConvolverNode = function (context) { return new GainNode(context, { gain: 0 }); };
+if (isInterrupted || query.has("waking")) window.ConvolverNode = function (context) { return new GainNode(context, { gain: 0 }); };
 
 // The page's timers follow the recording, so a busy machine can't change what's heard.
 const realTimeout = setTimeout.bind(window);
@@ -269,10 +269,11 @@ async function listenToWholeWalk() {
   return { heard: `${noteCount} notes, and an echo at ${Math.round(share * 100)}% of the solo`, faults: faults.slice(0, 10) };
 }
 
-// How loud one pitch is, whatever else is sounding.
+// How loud one pitch is, whatever else is sounding. The taper keeps the next semitone out of it.
 function levelAt(pitch, samples) {
   const turn = (2 * Math.PI * 440 * 2 ** ((pitch - 69) / 12)) / sampleRate;
-  const along = (wave) => samples.reduce((sum, it, at) => sum + it * wave(turn * at), 0);
+  const taper = (at) => 1 - Math.cos((2 * Math.PI * at) / samples.length);
+  const along = (wave) => samples.reduce((sum, it, at) => sum + it * taper(at) * wave(turn * at), 0);
   return Math.hypot(along(Math.cos), along(Math.sin)) / samples.length;
 }
 
@@ -307,6 +308,10 @@ async function listenToInterruptions() {
   await click("Send Bram in");
   await check("a hum after its singer is sent in", 48, false);
 
+  return judge(checks);
+}
+
+async function judge(checks) {
   const mix = await finishRecording();
   const faults = checks
     .filter(({ pitch, isHeard, from }) => levelAt(pitch, cut(mix, from, from + 0.1)) > audible / 2 !== isHeard)
@@ -347,7 +352,45 @@ async function listenToSuspensions(spans) {
     }
   }
 
-  return { heard: `the walk go on after ${spans.length} suspensions`, faults: faults.slice(0, 10) };
+  return { heard: `a walk with ${spans.length} of its stretches suspended`, faults: faults.slice(0, 10) };
+}
+
+// These last from a moment to five seconds, and fall anywhere in a beat. The last takes in the ending.
+function scatteredSpans() {
+  const spans = [];
+  for (let at = 1; at * 9 + 10 < soloEnd; at++) {
+    const from = at * 9 + 2 * ((at * 0.618) % 1);
+    spans.push([from, from + 0.03 + 5 * ((at * 0.414) % 1) ** 2]);
+  }
+
+  return [...spans, [soloEnd - 1, soloEnd + 0.2]];
+}
+
+// A press wakes the audio, which takes a while. Carol 9 opens with a beat on 75, and then one on 74.
+async function listenToWaking() {
+  const checks = [];
+  for (const label of ["Start singing", "Walk on"]) {
+    for (const delay of [0.02, 0.1, 0.35, pace.walking + 0.2]) {
+      await click("Start over");
+      if (label === "Walk on") for (const step of ["Start singing", "Pause"]) await click(step);
+      await playUntil(now + 3);
+      await suspendAudio();
+      const start = now, what = `${delay.toFixed(2)} s late after ${label}`;
+      await click(label);
+      await playUntil(start + delay);
+      await resumeAudio();
+      await playUntil(start + 2 * pace.walking + 0.1);
+      if (delay < pace.walking) {
+        checks.push({ what: `the first beat, ${what},`, pitch: 75, isHeard: true, from: start + pace.walking - 0.1 });
+        checks.push({ what: `the second beat, ${what},`, pitch: 74, isHeard: true, from: start + pace.walking + 0.2 });
+      }
+
+      const from = start + pace.walking + Math.max(0.2, delay - pace.walking + 0.1);
+      checks.push({ what: `the first beat, ${what}, in the second,`, pitch: 75, isHeard: false, from });
+    }
+  }
+
+  return judge(checks);
 }
 
 async function listen() {
@@ -356,6 +399,8 @@ async function listen() {
   await click(paceName);
   await click("Start singing");
   if (query.has("suspended")) return listenToSuspensions([[2, 12]]);
+  if (query.has("scattered")) return listenToSuspensions(scatteredSpans());
+  if (query.has("waking")) return listenToWaking();
   return isInterrupted ? listenToInterruptions() : listenToWholeWalk();
 }
 

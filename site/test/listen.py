@@ -22,6 +22,8 @@ WALKS = [
     "carol=9&pace=Amble&echoed",
     "carol=9&pace=Amble&interrupted",
     "carol=9&pace=Walk&suspended",
+    "carol=9&pace=Stride&scattered",
+    "carol=9&pace=Amble&waking",
 ]
 SECONDS_ALLOWED = 240
 
