@@ -70,6 +70,10 @@ It's written in Stet, whose pages are experimental. It has been tried only in Ch
 - While the ending is shown, "The voices" marks each echo's pitch on its singer's bar and in their
   label, even if the sound is muted. The echo is in no verse, and counts for nothing. A mark names
   its pitch, and may cover the name of the note at that end of the bar.
+- A beat is heard when it's drawn, or not at all. If the browser suspends the audio, the walk goes on
+  in silence, and what was missed or cut off is never heard. Once the audio is back, the song picks up
+  on the next beat, with the rest of any long note. If the audio is slow to wake after "Start
+  singing" or "Walk on", what's left of the beat that's being drawn is heard.
 - A carol's number is always in the address, as in `?carol=9`, so a link or a bookmark gives the same
   puzzle. The pace and the mute are remembered. A walk isn't, so a reload goes back to its start.
 
@@ -105,9 +109,9 @@ the right verse, singers and presses, and that it draws and plays what they deci
   full when all three of its tones are sung. That those are its root, third and fifth is only tested.
   (`harmony.stet`, `arrange.stet`, `rendition.stet`)
 - **On each beat of a verse, the synthesizer is asked for just the notes that begin on it,** each
-  with its own singer and pitch. After a pause or a mute, it's also asked for the rest of a long
-  note. When a note starts within the beat, how long it lasts, and that none is asked for twice, are
-  only tested. (`cues.stet`)
+  with its own singer and pitch. After a pause, a mute or suspended audio, it's also asked for
+  the rest of a long note. Noticing those, when a note starts within the beat, how long it lasts, and
+  that none is asked for twice, are only tested. (`cues.stet`)
 - **The echo is the solo's last note and no other,** and comes only if that was sung and the walk is
   over. Everyone indoors who can reach it sings it, in the octave nearest the middle of their voice,
   or the lower of two that are equally near. The soloist doesn't. At the end, the synthesizer is
@@ -146,6 +150,9 @@ These are only tested.
   through random runs of those. Nothing judges the timbre, the bells, the footsteps or any balance
   but the echo's. A note that's sounding when the pace changes keeps its length, and after a mute
   the sound is back on the next beat.
+- **A beat is heard when it's drawn, or not at all.** listen.py also records walks whose audio is
+  suspended, at twenty moments and for up to ten seconds, and starts whose audio is slow to wake. It
+  imitates the suspension, by stopping the recording's clock.
 - That the echo comes once in a walk, with the bells, on its vowel and for three beats, what cuts it
   off, and that the marks and labels match it. One of the recorded walks has an echo, which has to
   be at most 60% as loud as the soloist, and the other has none.

@@ -167,7 +167,8 @@ task keep_time {
   loop {
     if not preferences.is_muted {
       length = if @is_settling { settling_time + @beat_length } else { @beat_length }
-      Speaker.play(cues.on_beat(@song, @walk, @steps, after_hush: @was_hushed), length)
+      after_hush = @was_hushed or Speaker.was_cut_off()
+      Speaker.play(cues.on_beat(@song, @walk, @steps, after_hush: after_hush), length)
       @was_hushed = false
     }
 

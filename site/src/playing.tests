@@ -17,6 +17,7 @@ pub QuietSpeaker is Speaker {
   fn wake(self) {}
   fn play(self, _cues: [Cue], _beat: Duration) {}
   fn hush(self) {}
+  fn was_cut_off(self) -> Bool { false }
 }
 
 pub fn start(carol: Int = 9) -> BrowserTab {
