@@ -43,7 +43,10 @@ Object.defineProperties(studio, {
   state: { get: () => (suspension ? "suspended" : "running") },
   resume: { value: async () => suspension?.promise },
 });
-window.AudioContext = function () { return studio; };
+window.AudioContext = function () {
+  if (query.has("refused")) throw new DOMException("There's no audio here.", "NotAllowedError");
+  return studio;
+};
 
 // The singers stand from left to right, so a voice is known by where it comes from.
 window.StereoPannerNode = class extends StereoPannerNode {
@@ -393,6 +396,20 @@ async function listenToWaking() {
   return judge(checks);
 }
 
+// With no audio at all, carol 9's best way home can still be walked.
+async function walkInSilence() {
+  for (const name of ["Hugh", "Maud", "Nell", "Pip", "Bram", "Otto", "Edie"]) {
+    await click("Hurry on");
+    for (let beat = 0; beat < 8 && all(".holder .name")[0].textContent !== name; beat++) await playUntil(now + pace.door + 0.01);
+    if (all("#press")[0].textContent !== `Send ${name} in`) return { heard: "nothing", faults: [`${name} can't be sent in`] };
+    await click(`Send ${name} in`);
+    await playUntil(now + 4 * pace.walking + 0.05);
+  }
+
+  await click("Hurry on");
+  return { heard: "nothing", faults: all(".earned").length === 3 ? [] : ["the best way home doesn't earn three stars"] };
+}
+
 async function listen() {
   // Painting every beat would take far longer than the recording does.
   document.documentElement.style.display = "none";
@@ -401,6 +418,7 @@ async function listen() {
   if (query.has("suspended")) return listenToSuspensions([[2, 12]]);
   if (query.has("scattered")) return listenToSuspensions(scatteredSpans());
   if (query.has("waking")) return listenToWaking();
+  if (query.has("refused")) return walkInSilence();
   return isInterrupted ? listenToInterruptions() : listenToWholeWalk();
 }
 

@@ -24,6 +24,7 @@ WALKS = [
     "carol=9&pace=Walk&suspended",
     "carol=9&pace=Stride&scattered",
     "carol=9&pace=Amble&waking",
+    "carol=9&pace=Walk&refused",
 ]
 SECONDS_ALLOWED = 240
 
