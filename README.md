@@ -73,7 +73,8 @@ It's written in Stet, whose pages are experimental. It has been tried only in Ch
 - A beat is heard when it's drawn, or not at all. If the browser suspends the audio, the walk goes on
   in silence, and what was missed or cut off is never heard. Once the audio is back, the song picks up
   on the next beat, with the rest of any long note. If the audio is slow to wake after "Start
-  singing" or "Walk on", what's left of the beat that's being drawn is heard.
+  singing" or "Walk on", what's left of the beat that's being drawn is heard. If the browser refuses
+  any audio, the whole walk is silent.
 - A carol's number is always in the address, as in `?carol=9`, so a link or a bookmark gives the same
   puzzle. The pace and the mute are remembered. A walk isn't, so a reload goes back to its start.
 
@@ -152,7 +153,7 @@ These are only tested.
   the sound is back on the next beat.
 - **A beat is heard when it's drawn, or not at all.** listen.py also records walks whose audio is
   suspended, at twenty moments and for up to ten seconds, and starts whose audio is slow to wake. It
-  imitates the suspension, by stopping the recording's clock.
+  imitates the suspension, by stopping the recording's clock. One more walk is refused any audio.
 - That the echo comes once in a walk, with the bells, on its vowel and for three beats, what cuts it
   off, and that the marks and labels match it. One of the recorded walks has an echo, which has to
   be at most 60% as loud as the soloist, and the other has none.

@@ -42,8 +42,13 @@ pub WebSpeaker is Speaker {
   fn was_cut_off(self) -> Bool { speaker.is_cut_off }
 }
 
+// If the browser has no audio, or refuses it, the game is played in silence.
 fn switch_on() {
-  if @rig is none and window.supports("AudioContext") { @rig = set_up(AudioContext()) }
+  if @rig is none and window.supports("AudioContext") {
+    context = AudioContext() catch _ { return }
+    @rig = set_up(context)
+  }
+
   if @rig is some(rig) { resume(rig.context) }
 }
 
@@ -90,7 +95,6 @@ fn fade_out() {
 action resume(context: AudioContext) {
   overlap if running
 
-  // The game can be played in silence.
   await context.resume() catch _ { return }
 }
 
