@@ -1,0 +1,47 @@
+import test_tabs { BrowserTab, css, open_tab, role, wait }
+import ./playing { QuietSpeaker }
+import ./speaker { Speaker }
+
+with test_tabs, Speaker = QuietSpeaker {}
+
+const words = "That link names no carol, so here’s a new one."
+
+fn has_notice(tab: BrowserTab) -> Bool { tab.texts(role(:alert)).has(words) }
+
+// The address has to agree with the title.
+fn number_shown(tab: BrowserTab) -> Text {
+  number = tab.texts(css("hgroup p"))[0].cut_text(", no. ").1 else panic("the title has no number")
+  expect tab.address() == "/?carol={number}"
+  number
+}
+
+test "a link that names no carol opens a new one, and says so" {
+  tab = open_tab("/?carol={each("9.", "9)", "0", "100000", "abc", "")}")
+  expect has_notice(tab) and number_shown(tab) != "9"
+}
+
+test "the notice stays until the singing starts, another carol is taken or the page is reloaded" {
+  tab = open_tab("/?carol=9.")
+  wait(1m)
+  for label in ["Stride", "Mute", "How to play", "Close"] { tab.click(label) }
+  expect has_notice(tab)
+  match each("Start singing", "New carol", "p", "reload") {
+    "reload" => tab.reload()
+    "p" => tab.press("p")
+    label => tab.click(label)
+  }
+
+  expect not has_notice(tab)
+  if tab.is_enabled("Start over") { tab.click("Start over") }
+  expect not has_notice(tab)
+}
+
+test "a link that names a carol has no notice" {
+  (value, number) = each(("1", "1"), ("009", "9"), ("99999", "99999"))
+  tab = open_tab("/?carol={value}")
+  expect number_shown(tab) == number and not has_notice(tab)
+}
+
+test "nor has an address with no carol in it" {
+  expect not has_notice(open_tab(each("/", "/?", "/?from=a-friend")))
+}
