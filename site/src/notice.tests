@@ -1,4 +1,4 @@
-import test_tabs { BrowserTab, css, open_tab, role, wait }
+import test_tabs { BrowserTab, css, open_blank_tab, open_tab, role, wait }
 import ./playing { QuietSpeaker }
 import ./speaker { Speaker }
 
@@ -44,4 +44,37 @@ test "a link that names a carol has no notice" {
 
 test "nor has an address with no carol in it" {
   expect not has_notice(open_tab(each("/", "/?", "/?from=a-friend")))
+}
+
+// What a sentence, a mail program or a slip may leave on either side of a number.
+const debris: List<Text> = [".", ")", ",", "-", "+", "%20", "%", "%E2%80%A6", "x", "e1", "=", "?"]
+
+test "a link opens the carol that it names, or says that it couldn't" {
+  set_time_limit(120s)
+  digits = each("", "0", "9", "009", "99999", "100000", "18446744073709551625")
+  tab = open_tab("/?from=a-friend&carol={digits}&to=you#top")
+  if digits.to_int() is some(number) and 1 <= number <= 99_999 {
+    expect tab.texts(css("hgroup p"))[0].ends_with(", no. {number}") and not has_notice(tab)
+  } else {
+    expect has_notice(tab)
+  }
+
+  for piece in debris {
+    for value in [piece + digits, digits + piece] {
+      tab.visit("/?carol={value}")
+      expect (value, has_notice(tab)) == (value, true)
+    }
+  }
+}
+
+test "the notice shows without scrolling, and covers no button" {
+  (width, height) = each((320, 390), (320, 568), (844, 390), (1366, 650))
+  tab = open_blank_tab()
+  tab.add_touch_screen()
+  tab.resize(width, height)
+  tab.visit("/?carol=9.")
+  notice = tab.bounding_box(css("[role=alert]", text: words))
+  expect notice.x >= 0.0 and notice.x + notice.width <= F64(width)
+  expect notice.y >= 0.0 and notice.y + notice.height <= F64(height)
+  expect not tab.bounding_boxes(css("button")).any(button => button.overlaps(notice))
 }
