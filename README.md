@@ -77,6 +77,10 @@ It's written in Stet, whose pages are experimental. It has been tried only in Ch
   any audio, the whole walk is silent.
 - A carol's number is always in the address, as in `?carol=9`, so a link or a bookmark gives the same
   puzzle. The pace and the mute are remembered. A walk isn't, so a reload goes back to its start.
+- A link opens the carol that it names, or says that it couldn't. If its `carol` isn't a number from 1
+  to 99,999, the page doesn't guess. It opens a new carol and says "That link names no carol, so
+  here’s a new one." That shows without scrolling, is told to a screen reader, and stays until the
+  singing starts or another carol is taken. An address with no `carol` gets no notice.
 
 ## The rules, and what's proved
 
@@ -142,6 +146,8 @@ These are only tested.
   carols, and the third star's target for eight. slow/every_carol.stet pins all 99,999, without their
   targets. Four are read back from the page. Twelve pin their best way home, and the stars of five
   walks each.
+- **A link opens the carol that it names, or says that it couldn't.** About 180 links are tried, most
+  of them damaged. The notice is marked as an alert, but no real screen reader has been tried.
 - **Every carol has a way home that loses and moves nothing,** and its voices fit the chart. The tests try a
   sample, and slow/every_carol.stet tries them all.
 - **What's heard is what's drawn, and everyone breathes between phrases.** site/test/listen.py
@@ -188,4 +194,5 @@ It's all in site/src, with the longer proofs in site/src/proofs.
 
 It uses Stet's look, icons, dialog, toasts and shortcuts. It leaves out extra/data_table, since the
 chart is a drawing on a scale of pitch with nothing to sort or filter, and tooltips, since pointing at
-a singer redraws the chart that a popup would cover.
+a singer redraws the chart that a popup would cover. The notice of a damaged link isn't a toast, since
+the page can't take a plain toast away when the singing starts.

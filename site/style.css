@@ -33,8 +33,13 @@ h2 { font-family: var(--font-heading); }
 h1 { font-size: 1.6rem; color: var(--lamp); }
 hgroup p { margin: 0; color: var(--faint); font: italic 1.05rem var(--font-heading); }
 
-.stage { overflow: hidden; border: 1px solid var(--edge); border-radius: 1rem; background: var(--panel); }
+.stage { overflow: clip; border: 1px solid var(--edge); border-radius: 1rem; background: var(--panel); }
 .apron { display: grid; grid-template-columns: minmax(0, 1fr) 16rem; align-items: center; gap: 0.5rem 2rem; padding: 0.7rem 1.25rem 0.4rem; }
+
+/* It lies over the sky, so nothing moves when it goes. A short window opens scrolled to the big
+   button, and it stays in view there too. */
+.notice { position: sticky; top: 0; z-index: 1; height: 0; padding-inline: 0.5rem; }
+.notice p { width: fit-content; margin: 0 auto; padding: 0.4rem 0.9rem; translate: 0 0.5rem; border: 1px solid var(--lamp); border-radius: 0.6rem; background: var(--panel); text-align: center; }
 
 @media (max-width: 46rem) {
   main { gap: 0.5rem; padding: 0.5rem; }

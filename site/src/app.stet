@@ -21,6 +21,12 @@ view Page() {
       <Toolbar/>
     </header>
     <div class="stage">
+      if game.is_link_damaged {
+        <div class="notice">
+          <p id="notice" role="alert">"That link names no carol, so here’s a new one."</p>
+        </div>
+      }
+
       // A new key stops the lane from sliding all the way back to the chapel.
       <Scene key={game.attempt}/>
       <div class="apron">

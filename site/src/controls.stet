@@ -67,6 +67,7 @@ pub view Controls() {
       class.at-door={game.can_click_to_send}
       style.--holder={game.walk.holder().color}
       aria-disabled={@is_idle}
+      aria-describedby={if game.is_link_damaged { "notice" } else { none }}
       autofocus={not game.is_walking}
       on.pointerdown={go_down(event)}
       on.pointerup={come_up(event)}

@@ -24,6 +24,9 @@ pub var motion = Motion.waiting
 pub var attempt = 1
 var is_offbeat = false
 
+// Whether the link's carol couldn't be opened, and the player has yet to start this one or leave it.
+pub var is_link_damaged = router.query("carol") is not none and linked_number() is none
+
 // A press or a hurry cuts a beat short, and changing this starts the next one at once.
 var interruptions = 0
 
@@ -94,6 +97,7 @@ pub fn start_over() {
 
 pub fn compose_another() {
   @song = compose(random_number())
+  @is_link_damaged = false
   start_over()
 
   // If the focus stayed on the button that asked for this carol, Space would replace it. At the
@@ -104,6 +108,7 @@ pub fn compose_another() {
 pub fn walk_on(by_click: Bool = false) {
   Speaker.wake()
   @motion = :walking
+  @is_link_damaged = false
   @is_settling = by_click and @walk.stage == :doorstep
 }
 
