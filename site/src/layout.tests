@@ -1,5 +1,5 @@
 // Nothing is cut off, in any window that's at least 320 wide and 390 high.
-import test_tabs { BoundingBox, BrowserTab, css, open_blank_tab }
+import test_tabs { BoundingBox, BrowserTab, css, open_blank_tab, wait }
 import ./playing { QuietSpeaker, send_in }
 import ./speaker { Speaker }
 
@@ -65,4 +65,49 @@ test "the smallest phone shows the whole toolbar, and doesn't scroll sideways" {
   for label in ["Start over", "Start singing"] { tab.click(label) }
   win(tab)
   expect fits_across(tab)
+}
+
+// A spread of widths, and those on each side of where the style sheets change the layout.
+fn widths() -> List<Int> {
+  List.filled_by(12, at => 320 + 10 * at * at)
+    + [640, 641, 736, 737, 768, 769, 992, 993, 1120, 1121]
+}
+
+test "the ending's picture holds them in a window of any shape" {
+  set_time_limit(120s)
+  tab = open_carol(9)
+  tab.click("Start singing")
+  win(tab)
+  for width in widths() {
+    for height in [390, 700, 1200] {
+      tab.resize(width, height)
+      expect (width, height, parts_in_picture(tab)) == (width, height, 31)
+    }
+  }
+}
+
+fn try_every_width(tab: BrowserTab) {
+  for width in widths() {
+    tab.resize(width, 390)
+    expect (width, fits_across(tab)) == (width, true)
+  }
+}
+
+test "no screen is wider than its window" {
+  set_time_limit(120s)
+  tab = open_carol(9, has_touch_screen: each(false, true))
+  try_every_width(tab)
+  tab.click("Start singing")
+  try_every_width(tab)
+
+  // This way home gets the chart's longest words, and the ending's.
+  send_in(tab, ["Tom", "Hugh", "Maud", "Otto", "Edie", "Nell"])
+  tab.click("Hurry on")
+  try_every_width(tab)
+  tab.press("space")
+  wait(3s)
+  for label in ["Hurry on", "Show a best way home", "Copy a link to this one"] { tab.click(label) }
+  try_every_width(tab)
+  tab.click("How to play")
+  try_every_width(tab)
 }
