@@ -81,6 +81,9 @@ It's written in Stet, whose pages are experimental. It has been tried only in Ch
   to 99,999, the page doesn't guess. It opens a new carol and says "That link names no carol, so
   here’s a new one." That shows without scrolling, is told to a screen reader, and stays until the
   singing starts or another carol is taken. An address with no `carol` gets no notice.
+- In any window at least 320 wide and 390 high, the page never scrolls sideways, and the ending's
+  picture holds the tree's star, every candle and the soloist. For that, a short or a narrow window
+  draws the lane smaller once the walk is over.
 
 ## The rules, and what's proved
 
@@ -170,6 +173,9 @@ These are only tested.
 - **A swipe never chooses who goes.** Eighty random touches, at any moment of a door and among pauses,
   keys and clicks, are compared with a model of the rule. No test uses a pen.
 - The wait after a click on "Walk on", with a mouse, a finger, a screen reader's click and the keys.
+- That the page doesn't scroll sideways, and that the ending's picture is whole, at 22 widths from 320
+  to 1,530 pixels.
+- That Space starts a new carol, for each way of taking one and at each point of a walk.
 - The first star, and the counts and the words that the chart and the ending show. For three whole
   walks, the notes that are drawn and counted as moved are compared with those that the synthesizer
   is asked for.

@@ -35,11 +35,20 @@ fn voice_of(who: Caroler) -> Voice {
   if sung.is_melody { :melody } else { :harmony }
 }
 
+// A layer fills the picture, and is cropped to fit. If it's to be whole, it's shrunk instead, until
+// all of its middle half is in, which is where the walk ends.
+view Layer(is_whole: Bool = false, children: view()) {
+  <svg
+    viewBox={if is_whole { "300 0 600 340" } else { "0 0 1200 340" }}
+    preserveAspectRatio={if is_whole { "xMidYMax meet" } else { "xMidYMax slice" }}
+  >
+    children()
+  </svg>
+}
+
 pub view Scene() {
   <svg
     class="scene"
-    viewBox="0 0 1200 340"
-    preserveAspectRatio="xMidYMax slice"
     role="img"
     aria-label="A snowy lane, with {game.walk.outside.size.with_noun("caroler", "carolers")}"
     style.--beat="{game.beat_length.ms()}ms"
@@ -51,13 +60,17 @@ pub view Scene() {
         <stop offset="1" stop-color="#ffb347" stop-opacity="0"/>
       </radialGradient>
     </defs>
-    <Sky/>
-    <g class="sliding" style.translate="{-@distance / 10}px"><Hills/></g>
-    <g class="sliding" style.translate="{-@distance / 4}px"><Forest/></g>
-    <Ground/>
-    <g class="sliding" style.translate="{-@distance}px"><Lane/></g>
-    <Choir/>
-    <Snowfall/>
+    <Layer>
+      <Sky/>
+      <g class="sliding" style.translate="{-@distance / 10}px"><Hills/></g>
+      <g class="sliding" style.translate="{-@distance / 4}px"><Forest/></g>
+      <Ground/>
+    </Layer>
+    <Layer is_whole={game.walk.stage == :finished}>
+      <g class="sliding" style.translate="{-@distance}px"><Lane/></g>
+      <Choir/>
+    </Layer>
+    <Layer><Snowfall/></Layer>
   </svg>
 }
 
