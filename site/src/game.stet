@@ -24,7 +24,7 @@ pub var motion = Motion.waiting
 pub var attempt = 1
 var is_offbeat = false
 
-// Whether the link's carol couldn't be opened, and the player has yet to start this one or leave it.
+// Whether this carol stands in for one that the link didn't name, and has yet to be started.
 pub var is_link_damaged = router.query("carol") is not none and linked_number() is none
 
 // A press or a hurry cuts a beat short, and changing this starts the next one at once.
