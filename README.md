@@ -85,6 +85,13 @@ It's written in Stet, whose pages are experimental. It has been tried only in Ch
   picture holds the tree's star, every candle and the soloist. For that, a short or a narrow window
   draws the lane smaller once the walk is over.
 
+## Known limits
+
+- Back doesn't return to a carol that was replaced. On a phone, a late second tap on "Hurry on" in
+  the solo can land on "Another carol".
+- With forced colors, "The voices" loses its bars, and keeps the names of each range's ends.
+- P does nothing on a Russian keyboard layout.
+
 ## The rules, and what's proved
 
 The rules below are proved for every tune, every choir and every run of presses, though a proof says
