@@ -110,6 +110,17 @@ test "at a door the chart follows the lantern, wherever the pointer is" {
   expect advice(tab) == "Without Hugh, each verse ahead is still in reach."
 }
 
+test "in a pause at a door, the pointer comes before the lantern" {
+  tab = start()
+  tab.click("Hurry on")
+  tab.press("p")
+  expect advice(tab) == "Without Bram, at least 1 verse couldn’t be sung as written."
+  tab.hover("Tom, G3 to A♭4, 12 beats of breath")
+  expect advice(tab) == "Without Tom, at least 3 notes would be lost."
+  tab.press("p")
+  expect advice(tab) == "Without Bram, at least 1 verse couldn’t be sung as written."
+}
+
 test "while the choir says goodnight, nobody else can leave before the next verse" {
   tab = start()
   tab.click("Hurry on")

@@ -78,6 +78,16 @@ test "someone goes in just when a press begins on a button that names them" {
   }
 }
 
+test "the right mouse button sends nobody in, and doesn't spoil the next click" {
+  tab = start()
+  tab.click("Hurry on")
+  tab.right_click("Send Bram in")
+  expect outside(tab) == "Bram Otto Hugh Tom Maud Edie Nell Pip"
+  wait(800ms + 50ms)
+  tab.click("Send Otto in")
+  expect outside(tab) == "Bram Hugh Tom Maud Edie Nell Pip"
+}
+
 // Pauses on this beat of the first door, where Bram has the lantern on beat 0.
 fn pause_at_door(tab: BrowserTab, pace: Pace, beat: Int = 0) {
   tab.click(pace.title)

@@ -62,6 +62,15 @@ test "a touch that's cancelled, paused or started over sends nobody in" {
   expect outside(tab) == everyone and tab.is_visible(label)
 }
 
+test "a touch that was down as the tab was hidden neither sends anyone in nor walks on" {
+  tab = at_first_door("Walk")
+  put_finger_down(tab)
+  tab.hide()
+  tab.show()
+  tab.finger_up()
+  expect outside(tab) == everyone and tab.is_visible("Walk on")
+}
+
 test "the door's time doesn't run out under a finger" {
   tab = at_first_door("Walk")
   wait(800ms * 15 + 400ms)

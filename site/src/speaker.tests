@@ -1,6 +1,7 @@
 import test_tabs { css, open_tab, wait }
 import ./carol { Number, compose }
-import ./cues { Tone }
+import ./cues { Cue, Tone }
+import ./music { pitch_name }
 import ./playing { QuietSpeaker, send_in, start }
 
 with test_tabs, Speaker = QuietSpeaker {}
@@ -70,6 +71,44 @@ test "the notes that are drawn and counted as moved are just those that are hear
   }
 
   expect tab.texts(css(".ending .figure"))[1].ends_with(" notes, {total} moved")
+}
+
+fn in_words(cue: Cue) -> Text {
+  sound = match cue.sound {
+    :voice(tone) => "{tone.who.title} {pitch_name(tone.pitch)} for {tone.beats}"
+    :bell(pitch) => "bell {pitch_name(pitch)}"
+    :footstep => "footstep"
+    :knock => "knock"
+  }
+
+  if cue.delay == 0.0 { sound } else { "{sound} after {cue.delay}" }
+}
+
+test "a door has two knocks, four bells and each holder's hum, and a goodnight has only bells" {
+  _ = start()
+  wait(540ms * 32 + 800ms * 16 + 540ms * 4 - 50ms)
+  expect Speaker.play.calls[32..].map(call => call.args.cues.map(in_words).join(", ")) == [
+    "knock, knock after 0.25, bell C5, Bram C3 for 0.8",
+    "Otto E♭3 for 0.8",
+    "Hugh G3 for 0.8",
+    "Tom C4 for 0.8",
+    "bell F5, Maud C4 for 0.8",
+    "Edie A♭4 for 0.8",
+    "Nell C5 for 0.8",
+    "Pip C5 for 0.8",
+    "bell C5, Bram C3 for 0.8",
+    "Otto E♭3 for 0.8",
+    "Hugh G3 for 0.8",
+    "Tom C4 for 0.8",
+    "bell F5, Maud C4 for 0.8",
+    "Edie A♭4 for 0.8",
+    "Nell C5 for 0.8",
+    "Pip C5 for 0.8",
+    "bell A5",
+    "bell E5",
+    "bell C♯5",
+    "bell A4",
+  ]
 }
 
 test "a hum stops when its singer is sent in" {

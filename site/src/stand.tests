@@ -1,5 +1,5 @@
-import test_tabs { css, wait }
-import ./playing { QuietSpeaker, send_in, start }
+import test_tabs { BrowserTab, becomes_true, css, open_tab, wait }
+import ./playing { QuietSpeaker, holder, outside, send_in, start }
 import ./speaker { Speaker }
 
 with test_tabs, Speaker = QuietSpeaker {}
@@ -41,4 +41,45 @@ test "a door says who'll go if nobody presses, and they do" {
   )
   wait(13s)
   expect tab.is_visible("Goodnight, Edie.") and tab.is_visible("That leaves 6 voices.")
+}
+
+test "left alone, each door takes its last holder, and the lantern goes to the next in line" {
+  tab = start()
+  wait(50ms)
+  for (gone, next, rest) in [
+    ("Pip", "Bram", "Bram Otto Hugh Tom Maud Edie Nell"),
+    ("Hugh", "Tom", "Bram Otto Tom Maud Edie Nell"),
+    ("Nell", "Bram", "Bram Otto Tom Maud Edie"),
+    ("Otto", "Tom", "Bram Tom Maud Edie"),
+    ("Bram", "Tom", "Tom Maud Edie"),
+    ("Tom", "Maud", "Maud Edie"),
+    ("Edie", "Maud", "Maud"),
+  ] {
+    wait(540ms * 32 + 800ms * 16)
+    expect tab.is_visible("Goodnight, {gone}.") and (holder(tab), outside(tab)) == (next, rest)
+    wait(540ms * 4)
+  }
+
+  wait(540ms * 32)
+  expect tab.is_visible("Maud can’t carry the last verse alone.")
+}
+
+fn picture_label(tab: BrowserTab) -> Text? { tab.attribute(css(".scene"), "aria-label") }
+
+test "after the last door the words are of one voice, and Space has nobody to send in" {
+  tab = open_tab("/?carol=9")
+  expect picture_label(tab) == "A snowy lane, with 8 carolers"
+  tab.click("Start singing")
+  send_in(tab, ["Hugh", "Maud", "Nell", "Pip", "Bram", "Otto"])
+  tab.click("Hurry on")
+  expect becomes_true(13s, () => holder(tab) == "Edie")
+  tab.click("Send Edie in")
+  expect tab.is_visible("That leaves 1 voice.") and tab.texts(css("#press")) == ["Goodnight!"]
+  expect picture_label(tab) == "A snowy lane, with 1 caroler"
+
+  wait(540ms * 4 + 50ms)
+  expect tab.texts(css("#press")) == ["Tom sings alone"]
+  before = (tab.screen(), Speaker.play.calls.size, Speaker.hush.calls.size)
+  tab.press("space")
+  expect (tab.screen(), Speaker.play.calls.size, Speaker.hush.calls.size) == before
 }

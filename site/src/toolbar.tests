@@ -1,4 +1,4 @@
-import test_tabs { css, open_tab, wait }
+import test_tabs { css, open_tab, role, wait }
 import ./playing { QuietSpeaker, holder, outside, send_in, start }
 import ./speaker { Speaker }
 
@@ -14,6 +14,28 @@ test "an amble leaves longer at the door, and is remembered" {
   expect holder(tab) == "Bram"
   wait(200ms)
   expect holder(tab) == "Otto"
+}
+
+test "the pace and the mute go with the player to another carol, unless they can't be read" {
+  tab = open_tab("/?carol=9")
+  tab.click("Stride")
+  tab.press("m")
+  tab.visit("/?carol=7")
+  expect tab.attribute("Stride", "aria-pressed") == "true"
+  expect tab.attribute("Mute", "aria-pressed") == "true"
+
+  expect tab.stored(:local, "preferences") is not none
+  tab.store(:local, "preferences", `{oops`, is_heard: false)
+  tab.reload()
+  expect tab.attribute("Walk", "aria-pressed") == "true"
+  expect tab.attribute("Mute", "aria-pressed") == "false"
+  damaged = tab.screen()
+  expect tab.texts(role(:alert)).all(text => text.is_empty())
+  tab.click("Start singing")
+  expect tab.is_visible("Next door in 32") and Speaker.play.calls.size == 1
+
+  // It showed just what a first visit does, so there was no notice of any kind.
+  expect damaged == open_tab("/?carol=7", browser: "another").screen()
 }
 
 test "muting cuts the sound off, but the walk goes on" {
