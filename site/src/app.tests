@@ -1,5 +1,7 @@
 import test_tabs { css, open_tab, wait }
-import ./playing { holder, outside, send_in, start }
+import ./playing {
+  door_beat, door_time, everyone, holder, outside, send_in, start, verse_time, walking_beat,
+}
 
 // These keep the real speaker, so they also find any call that Web Audio refuses.
 with test_tabs
@@ -7,11 +9,11 @@ with test_tabs
 test "the lantern waits for the start, and then passes on each beat" {
   tab = open_tab("/")
   wait(5s)
-  expect holder(tab) == "Bram" and outside(tab) == "Bram Otto Hugh Tom Maud Edie Nell Pip"
+  expect holder(tab) == "Bram" and outside(tab) == everyone
   tab.click("Start singing")
   wait(600ms)
   expect holder(tab) == "Otto" and tab.is_visible("Next door in 31")
-  wait(540ms)
+  wait(walking_beat)
   expect holder(tab) == "Hugh"
 }
 
@@ -38,12 +40,12 @@ test "the holder is whoever had the lantern when the button went down" {
 
 test "a press that comes just before the door sends nobody in when it's let go" {
   tab = start()
-  wait(540ms * 32 - 100ms)
+  wait(verse_time - 100ms)
   tab.hover("Next door in 1")
   tab.pointer_down()
   wait(200ms)
   tab.pointer_up()
-  expect outside(tab) == "Bram Otto Hugh Tom Maud Edie Nell Pip"
+  expect outside(tab) == everyone
   expect tab.is_visible("Send Bram in")
 }
 
@@ -61,7 +63,7 @@ test "a finger starts the walk, walks on after a pause, and sends the holder in"
 
 test "if nobody presses, the last holder goes in" {
   tab = start()
-  wait(540ms * 32 + 800ms * 16 - 100ms)
+  wait(verse_time + door_time - 100ms)
   expect holder(tab) == "Pip" and tab.count(css(".leaving")) == 0
   wait(200ms)
   expect outside(tab) == "Bram Otto Hugh Tom Maud Edie Nell"
@@ -122,7 +124,7 @@ test "the one who has the melody is the one who's drawn singing it" {
 
   // The second verse opens on 65, in a phrase that only Tom could take in one breath.
   expect tab.texts(css(".caroler:has(.melody) .name")) == ["Tom"]
-  wait(540ms * 16)
+  wait(walking_beat * 16)
   expect tab.texts(css(".caroler:has(.melody) .name")) == ["Pip"]
 }
 
@@ -131,7 +133,7 @@ test "the lantern is drawn in the holder's hand, and the fuse burns down" {
   tab.set_reduced_motion(true)
   tab.click("Start singing")
   tab.click("Hurry on")
-  wait(800ms * 4 + 400ms)
+  wait(door_beat * 4 + 400ms)
   (lantern, body) = (tab.bounding_box(css(".flame")), tab.bounding_box(css(".holder .tag")))
   expect holder(tab) == "Maud" and body.x < lantern.x < body.x + body.width
   left = tab.bounding_box(css(".fuse")).width / tab.bounding_box(css("#press")).width

@@ -1,7 +1,7 @@
 import test_tabs { BrowserTab, becomes_true, css, open_tab, wait }
 import ./carol { Carol, Number, compose }
 import ./helpers { fates_of_every_choir, lost_and_moved }
-import ./playing { QuietSpeaker, holder, send_in, start }
+import ./playing { QuietSpeaker, best_way_home, door_beat, goodnight_time, holder, send_in, start }
 import ./singers { Caroler }
 import ./speaker { Speaker }
 
@@ -200,19 +200,19 @@ test "at every door, the chart has what was lost or moved, and the least that wo
     sung.push(best_fate(song, door, still_out, "whole"))
 
     tab.click("Hurry on")
-    wait(800ms * (number % 5) + 100ms)
+    wait(door_beat * (number % 5) + 100ms)
     still_out.retain(who => who.title != holder(tab))
     ahead = List.filled_by(7 - door, at => best_fate(song, door + 1 + at, still_out, "in reach"))
     expect tab.texts(css(".fate")) == sung + ahead
 
     tab.click("Send {holder(tab)} in")
-    wait(540ms * 4 + 50ms)
+    wait(goodnight_time + 50ms)
   }
 }
 
 test "once the last door is behind, the chart doesn't offer to try anyone out" {
   tab = start()
-  send_in(tab, ["Hugh", "Maud", "Nell", "Pip", "Bram", "Otto"])
+  send_in(tab, best_way_home[..6])
   tab.click("Hurry on")
   expect becomes_true(13s, () => holder(tab) == "Edie")
   tab.click("Send Edie in")
@@ -233,14 +233,14 @@ test "at every stage of a walk, the chart offers only what it can do" {
   set_time_limit(120s)
   tab = start()
   expect advice(tab).contains("Point at a singer")
-  for name in ["Hugh", "Maud", "Nell", "Pip", "Bram", "Otto", "Edie"] {
+  for name in best_way_home {
     try_the_offer(tab)
     tab.click("Hurry on")
     try_the_offer(tab)
     expect becomes_true(13s, () => holder(tab) == name)
     tab.click("Send {name} in")
     try_the_offer(tab)
-    wait(540ms * 4 + 50ms)
+    wait(goodnight_time + 50ms)
   }
 
   try_the_offer(tab)

@@ -1,5 +1,5 @@
 import test_tabs { BrowserTab, css, wait }
-import ./playing { QuietSpeaker, holder, outside, start }
+import ./playing { QuietSpeaker, door_beat, everyone, holder, outside, start }
 import ./preferences { Pace }
 import ./singers { Caroler }
 import ./speaker { Speaker }
@@ -42,7 +42,7 @@ fn play(tab: BrowserTab, moves: [Move]) {
       :bare_click => tab.fire_event(css("#press"), "click")
       :pause => tab.press("p")
       :hurry => tab.press("h")
-      :wait_a_beat => wait(800ms)
+      :wait_a_beat => wait(door_beat)
     }
 
     expect (moves, indoors(tab)) == (moves, sent)
@@ -82,8 +82,8 @@ test "the right mouse button sends nobody in, and doesn't spoil the next click" 
   tab = start()
   tab.click("Hurry on")
   tab.right_click("Send Bram in")
-  expect outside(tab) == "Bram Otto Hugh Tom Maud Edie Nell Pip"
-  wait(800ms + 50ms)
+  expect outside(tab) == everyone
+  wait(door_beat + 50ms)
   tab.click("Send Otto in")
   expect outside(tab) == "Bram Hugh Tom Maud Edie Nell Pip"
 }
@@ -102,7 +102,7 @@ test "a double click on Walk on sends nobody in, and the walk goes on" {
   if each(false, true) { tab.double_click("Walk on") } else { tab.click("Walk on") }
   wait(100ms)
   tab.click(css("#press"))
-  expect outside(tab) == "Bram Otto Hugh Tom Maud Edie Nell Pip"
+  expect outside(tab) == everyone
   wait(1100ms)
   expect tab.is_visible("Send Otto in")
 }

@@ -2,17 +2,16 @@
 import test_tabs { BrowserTab, css, wait }
 import ./cues { Cue, Tone }
 import ./music { pitch_name }
-import ./playing { QuietSpeaker, finish, send_in, start }
+import ./playing { QuietSpeaker, best_way_home, finish, send_in, start, verse_time }
 import ./singers { Caroler }
 import ./speaker { Speaker }
 
 with test_tabs, Speaker = QuietSpeaker {}
 
-const leaving_tom = ["Hugh", "Maud", "Nell", "Pip", "Bram", "Otto", "Edie"]
 const after_tom = "Bram C3, Otto C3, Hugh C4, Maud C4, Edie C5, Nell C5, Pip C5"
 
 // This returns a quarter of a second into the ending.
-fn hear_solo_out() { wait(540ms * 32 + 200ms) }
+fn hear_solo_out() { wait(verse_time + 200ms) }
 
 fn tones_in(cues: [Cue]) -> List<Tone> {
   cues.filter_map(cue => if cue.sound is :voice(tone) { tone } else { none })
@@ -52,8 +51,8 @@ fn closing_bells() -> List<Cue> {
 
 test "the neighbors echo the last note together, with the bells, as the ending appears" {
   tab = start()
-  send_in(tab, leaving_tom)
-  wait(540ms * 32 - 100ms)
+  send_in(tab, best_way_home)
+  wait(verse_time - 100ms)
   expect heard() == "" and marked(tab) == "" and tab.count(css(".ending")) == 0
   wait(100ms)
   expect heard() == after_tom and not is_cut_off()
@@ -73,7 +72,7 @@ test "the neighbors echo the last note together, with the bells, as the ending a
 test "it lasts three beats at the walking pace" {
   (pace, ms) = each(("Amble", 1980.0), ("Walk", 1620.0), ("Stride", 1320.0))
   tab = start()
-  send_in(tab, leaving_tom)
+  send_in(tab, best_way_home)
   tab.click(pace)
   tab.click("Hurry on")
   beat = Speaker.play.calls[Speaker.play.calls.size - 1].args.beat
@@ -106,7 +105,7 @@ test "Tom is silent when the last note is an E, since he has only F3 to E♭4" {
 
 test "a mute during the solo leaves the marks, but nothing to hear, even once it's off" {
   tab = start()
-  send_in(tab, leaving_tom)
+  send_in(tab, best_way_home)
   tab.click("Mute")
   played = Speaker.play.calls.size
   hear_solo_out()
@@ -118,7 +117,7 @@ test "a mute during the solo leaves the marks, but nothing to hear, even once it
 }
 
 test "muting, starting over or taking another carol cuts the echo off, for good" {
-  tab = finish(leaving_tom)
+  tab = finish(best_way_home)
   wait(500ms)
   expect not is_cut_off()
   button = each("Mute", "Start over", "Walk it again", "New carol", "Another carol")
@@ -131,7 +130,7 @@ test "muting, starting over or taking another carol cuts the echo off, for good"
 }
 
 test "nothing else that's done during the ending cuts the echo off, or brings it again" {
-  tab = finish(leaving_tom)
+  tab = finish(best_way_home)
   for key in ["p", "p", "h", "space"] { tab.press(key) }
   tab.click("Stride")
   tab.hide()
@@ -144,13 +143,13 @@ test "nothing else that's done during the ending cuts the echo off, or brings it
 
 test "the same walk again ends with the same echo" {
   tab = start()
-  send_in(tab, leaving_tom)
+  send_in(tab, best_way_home)
   hear_solo_out()
   wait(250ms)
   tab.click("Walk it again")
   expect is_cut_off() and marked(tab) == ""
   tab.click("Start singing")
-  send_in(tab, leaving_tom)
+  send_in(tab, best_way_home)
   expect heard() == after_tom
   hear_solo_out()
   expect heard() == "{after_tom}, {after_tom}" and not is_cut_off()
@@ -159,7 +158,7 @@ test "the same walk again ends with the same echo" {
 
 test "a mark lies on its singer's bar, level with the verses' notes of that pitch" {
   set_time_limit(120s)
-  tab = finish(leaving_tom)
+  tab = finish(best_way_home)
   tab.resize(1280, 800)
 
   // The solo ends on 60, and its bar is one semitone high.

@@ -1,5 +1,5 @@
 import test_tabs { BrowserTab, css, open_tab, wait }
-import ./playing { QuietSpeaker, finish, outside, send_in, start }
+import ./playing { QuietSpeaker, best_way_home, finish, outside, send_in, start }
 import ./score { Route }
 import ./speaker { Speaker }
 
@@ -8,7 +8,7 @@ with test_tabs, Speaker = QuietSpeaker {}
 fn earned(tab: BrowserTab) -> List<Text> { tab.texts(css(".earned strong")) }
 
 test "the best way home earns every star, and lights the whole tree" {
-  tab = finish(["Hugh", "Maud", "Nell", "Pip", "Bram", "Otto", "Edie"])
+  tab = finish(best_way_home)
   expect tab.is_visible("Tom brings it home. No walk could have gone better.")
   expect tab.texts(css(".ending .figure"))
     == ["28 of 28 notes", "224 of 224 notes", "166 full chords; the best walk has 166"]

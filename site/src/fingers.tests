@@ -2,13 +2,13 @@
 import random { Rng }
 import test_tabs { BrowserTab, css, open_blank_tab, wait }
 import ./draws { pick }
-import ./playing { QuietSpeaker, holder, outside }
+import ./playing {
+  QuietSpeaker, door_beat, everyone, goodnight_time, holder, outside, send_in, verse_time,
+}
 import ./singers { Caroler }
 import ./speaker { Speaker }
 
 with test_tabs, Speaker = QuietSpeaker {}
-
-const everyone = "Bram Otto Hugh Tom Maud Edie Nell Pip"
 
 // This returns as Bram's beat begins, at carol 9's first door.
 fn at_first_door(pace: Str) -> BrowserTab {
@@ -32,7 +32,7 @@ test "a swipe from the button scrolls the page, and the door goes on without it"
   expect tab.bounding_box(css("h1")).y < top - 200.0
   wait(900ms)
   expect holder(tab) == "Otto"
-  wait(800ms * 15)
+  wait(door_beat * 15)
   expect outside(tab) == "Bram Otto Hugh Tom Maud Edie Nell"
 }
 
@@ -73,7 +73,7 @@ test "a touch that was down as the tab was hidden neither sends anyone in nor wa
 
 test "the door's time doesn't run out under a finger" {
   tab = at_first_door("Walk")
-  wait(800ms * 15 + 400ms)
+  wait(door_beat * 15 + 400ms)
   put_finger_down(tab)
   wait(2s)
   expect holder(tab) == "Pip" and outside(tab) == everyone
@@ -89,7 +89,7 @@ test "Space counts at once under a finger, which then sends nobody in, even at t
   tab.press("space")
   expect tab.is_visible("Goodnight, Bram.")
   if each(false, true) {
-    wait(540ms * 36 + 100ms)
+    wait(goodnight_time + verse_time + 100ms)
     expect tab.is_visible("Door 2 of 7. Who goes in?")
   }
 

@@ -1,6 +1,6 @@
 // Nothing is cut off, in any window that's at least 320 wide and 390 high.
 import test_tabs { BoundingBox, BrowserTab, css, open_blank_tab, wait }
-import ./playing { QuietSpeaker, send_in }
+import ./playing { QuietSpeaker, best_way_home, send_in }
 import ./speaker { Speaker }
 
 with test_tabs, Speaker = QuietSpeaker {}
@@ -15,9 +15,8 @@ fn open_carol(number: Int, has_touch_screen: Bool = false) -> BrowserTab {
   tab
 }
 
-// This is carol 9's best way home, from a verse.
 fn win(tab: BrowserTab) {
-  send_in(tab, ["Hugh", "Maud", "Nell", "Pip", "Bram", "Otto", "Edie"])
+  send_in(tab, best_way_home)
   tab.click("Hurry on")
 }
 

@@ -10,6 +10,18 @@ import test_tabs { BrowserTab, becomes_true, css, open_tab, wait }
 import ./cues { Cue }
 import ./speaker { Speaker }
 
+pub const everyone = "Bram Otto Hugh Tom Maud Edie Nell Pip"
+
+// This leaves Tom to sing the solo, and earns three stars.
+pub const best_way_home = ["Hugh", "Maud", "Nell", "Pip", "Bram", "Otto", "Edie"]
+
+// How long things take at Walk. They aren't taken from the game, so that they check it.
+pub const walking_beat = 540ms
+pub const door_beat = 800ms
+pub const verse_time = walking_beat * 32
+pub const door_time = door_beat * 16
+pub const goodnight_time = walking_beat * 4
+
 // With this in place of Web Audio, a test doesn't need Chromium.
 pub data QuietSpeaker {}
 
@@ -36,7 +48,7 @@ pub fn send_in(tab: BrowserTab, names: [Str]) {
     tab.click("Hurry on")
     expect becomes_true(13s, () => holder(tab) == name)
     tab.click("Send {name} in")
-    wait(540ms * 4 + 50ms)
+    wait(goodnight_time + 50ms)
   }
 }
 

@@ -2,7 +2,9 @@ import test_tabs { css, open_tab, wait }
 import ./carol { Number, compose }
 import ./cues { Cue, Tone }
 import ./music { pitch_name }
-import ./playing { QuietSpeaker, send_in, start }
+import ./playing {
+  QuietSpeaker, door_time, goodnight_time, send_in, start, verse_time, walking_beat,
+}
 
 with test_tabs, Speaker = QuietSpeaker {}
 
@@ -20,7 +22,7 @@ fn lead_notes() -> List<(F64, Tone)> {
 
 test "the first line is played as it's written" {
   _ = start()
-  wait(540ms * 8 - 50ms)
+  wait(walking_beat * 8 - 50ms)
   expect lead_notes().map(it => it.1.pitch) == [75, 74, 72, 68, 67, 68, 70]
   expect lead_notes().map(it => it.0) == [0.0, 1.0, 2.0, 3.0, 4.0, 5.5, 6.0]
   expect lead_notes().map(it => it.1.beats) == [1.0, 1.0, 1.0, 1.0, 1.5, 0.5, 1.55]
@@ -41,7 +43,7 @@ test "the phrase that only Pip can reach is heard an octave down once Pip is ind
   tab = start()
   send_in(tab, ["Pip"])
   before = lead_notes().size
-  wait(540ms * 32 - 100ms)
+  wait(verse_time - 100ms)
   heard = lead_notes()[before - 1..].map(it => it.1.pitch)
   written = compose(9).verses[1].notes().map(note => note.pitch)
   expect (written[14], heard[14]) == (79, 67)
@@ -86,7 +88,7 @@ fn in_words(cue: Cue) -> Text {
 
 test "a door has two knocks, four bells and each holder's hum, and a goodnight has only bells" {
   _ = start()
-  wait(540ms * 32 + 800ms * 16 + 540ms * 4 - 50ms)
+  wait(verse_time + door_time + goodnight_time - 50ms)
   expect Speaker.play.calls[32..].map(call => call.args.cues.map(in_words).join(", ")) == [
     "knock, knock after 0.25, bell C5, Bram C3 for 0.8",
     "Otto E♭3 for 0.8",
@@ -124,7 +126,7 @@ test "a long note that a pause or a mute cut off is taken up again" {
   key = each("p", "m")
 
   // The first line ends on a note of two beats. This breaks into the second, or just before it.
-  wait(if key == "p" { 540ms * 7 + 50ms } else { 540ms * 7 - 50ms })
+  wait(if key == "p" { walking_beat * 7 + 50ms } else { walking_beat * 7 - 50ms })
   tab.press(key)
   before = lead_notes().size
   tab.press(key)

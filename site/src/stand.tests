@@ -1,5 +1,8 @@
 import test_tabs { BrowserTab, becomes_true, css, open_tab, wait }
-import ./playing { QuietSpeaker, holder, outside, send_in, start }
+import ./playing {
+  QuietSpeaker, best_way_home, door_time, goodnight_time, holder, outside, send_in, start,
+  verse_time, walking_beat,
+}
 import ./speaker { Speaker }
 
 with test_tabs, Speaker = QuietSpeaker {}
@@ -8,7 +11,7 @@ test "the words light up as they're sung" {
   tab = start()
   expect tab.texts(css(".words p"))[..2]
     == ["Eight of us and one small flame,", "Turning home the way we came."]
-  wait(540ms * 2 + 50ms)
+  wait(walking_beat * 2 + 50ms)
   expect tab.texts(css(".sung")) == ["Eight", "of", "us"]
 }
 
@@ -25,7 +28,7 @@ test "the syllables of a moved phrase are marked, and light up like any other" {
   send_in(tab, ["Pip"])
   expect tab.texts(css(".words .moved")).join(" ")
     == "Boots are heav y, hearts are light, Leave a lamp for"
-  wait(540ms * 16)
+  wait(walking_beat * 16)
   expect tab.texts(css(".moved.sung")) == ["Boots"] and tab.count(css("del")) == 0
 }
 
@@ -55,12 +58,12 @@ test "left alone, each door takes its last holder, and the lantern goes to the n
     ("Tom", "Maud", "Maud Edie"),
     ("Edie", "Maud", "Maud"),
   ] {
-    wait(540ms * 32 + 800ms * 16)
+    wait(verse_time + door_time)
     expect tab.is_visible("Goodnight, {gone}.") and (holder(tab), outside(tab)) == (next, rest)
-    wait(540ms * 4)
+    wait(goodnight_time)
   }
 
-  wait(540ms * 32)
+  wait(verse_time)
   expect tab.is_visible("Maud can’t carry the last verse alone.")
 }
 
@@ -70,14 +73,14 @@ test "after the last door the words are of one voice, and Space has nobody to se
   tab = open_tab("/?carol=9")
   expect picture_label(tab) == "A snowy lane, with 8 carolers"
   tab.click("Start singing")
-  send_in(tab, ["Hugh", "Maud", "Nell", "Pip", "Bram", "Otto"])
+  send_in(tab, best_way_home[..6])
   tab.click("Hurry on")
   expect becomes_true(13s, () => holder(tab) == "Edie")
   tab.click("Send Edie in")
   expect tab.is_visible("That leaves 1 voice.") and tab.texts(css("#press")) == ["Goodnight!"]
   expect picture_label(tab) == "A snowy lane, with 1 caroler"
 
-  wait(540ms * 4 + 50ms)
+  wait(goodnight_time + 50ms)
   expect tab.texts(css("#press")) == ["Tom sings alone"]
   before = (tab.screen(), Speaker.play.calls.size, Speaker.hush.calls.size)
   tab.press("space")

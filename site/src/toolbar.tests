@@ -1,5 +1,5 @@
 import test_tabs { css, open_tab, role, wait }
-import ./playing { QuietSpeaker, holder, outside, send_in, start }
+import ./playing { QuietSpeaker, everyone, holder, outside, send_in, start, walking_beat }
 import ./speaker { Speaker }
 
 with test_tabs, Speaker = QuietSpeaker {}
@@ -44,7 +44,7 @@ test "muting cuts the sound off, but the walk goes on" {
   wait(1.2s)
   expect Speaker.hush.calls.size == 1 and Speaker.play.calls.size == 1 and holder(tab) == "Hugh"
   tab.click("Mute")
-  wait(540ms)
+  wait(walking_beat)
   expect Speaker.play.calls.size == 2
 }
 
@@ -62,7 +62,7 @@ test "starting over at a door brings everyone back, and stops the clock" {
   tab.click("Hurry on")
   tab.click(each("Start over", "New carol"))
   wait(1m)
-  expect outside(tab) == "Bram Otto Hugh Tom Maud Edie Nell Pip" and holder(tab) == "Bram"
+  expect outside(tab) == everyone and holder(tab) == "Bram"
   expect tab.is_visible("Start singing") and tab.count(css(".roll .lost")) == 0
 }
 
