@@ -1,7 +1,7 @@
-import test_tabs { BrowserTab, becomes_true, css, open_tab, wait }
+import test_tabs { BrowserTab, css, open_tab, wait }
 import ./carol { Carol, Number, compose }
 import ./helpers { fates_of_every_choir, lost_and_moved }
-import ./playing { QuietSpeaker, best_way_home, door_beat, goodnight_time, holder, send_in, start }
+import ./playing { QuietSpeaker, best_way_home, send_in, start }
 import ./singers { Caroler }
 import ./speaker { Speaker }
 
@@ -191,32 +191,26 @@ fn best_fate(song: Carol, verse: Int, available: [Caroler], if_none: Str) -> Tex
 
 test "at every door, the chart has what was lost or moved, and the least that would be" {
   set_time_limit(120s)
-  number: Number = each(2, 77, 4096)
+  (number, order): (Number, List<Str>) = each(
+    (2, ["Hugh", "Nell", "Otto", "Pip", "Maud", "Tom", "Edie"]),
+    (77, ["Hugh", "Nell", "Otto", "Pip", "Maud", "Tom", "Edie"]),
+    (4096, ["Otto", "Maud", "Nell", "Hugh", "Edie", "Bram", "Pip"]),
+  )
   song = compose(number)
-  tab = open_tab("/?carol={number}")
-  tab.click("Start singing")
+  tab = start(number)
   var still_out = Caroler.all.list(), sung = List<Text>()
-  for door in 0..7 {
+  for door, name in order {
     sung.push(best_fate(song, door, still_out, "whole"))
-
-    tab.click("Hurry on")
-    wait(door_beat * (number % 5) + 100ms)
-    still_out.retain(who => who.title != holder(tab))
+    still_out.retain(who => who.title != name)
     ahead = List.filled_by(7 - door, at => best_fate(song, door + 1 + at, still_out, "in reach"))
-    expect tab.texts(css(".fate")) == sung + ahead
-
-    tab.click("Send {holder(tab)} in")
-    wait(goodnight_time + 50ms)
+    send_in(tab, [name], at_door: () => { expect tab.texts(css(".fate")) == sung + ahead })
   }
 }
 
 test "once the last door is behind, the chart doesn't offer to try anyone out" {
   tab = start()
   send_in(tab, best_way_home[..6])
-  tab.click("Hurry on")
-  expect becomes_true(13s, () => holder(tab) == "Edie")
-  tab.click("Send Edie in")
-  expect advice(tab) == "There are no more doors."
+  send_in(tab, ["Edie"], at_goodnight: () => { expect advice(tab) == "There are no more doors." })
 }
 
 // If the chart says to point at a singer, then pointing at any who's still out has to answer.
@@ -235,12 +229,7 @@ test "at every stage of a walk, the chart offers only what it can do" {
   expect advice(tab).contains("Point at a singer")
   for name in best_way_home {
     try_the_offer(tab)
-    tab.click("Hurry on")
-    try_the_offer(tab)
-    expect becomes_true(13s, () => holder(tab) == name)
-    tab.click("Send {name} in")
-    try_the_offer(tab)
-    wait(goodnight_time + 50ms)
+    send_in(tab, [name], at_door: () => try_the_offer(tab), at_goodnight: () => try_the_offer(tab))
   }
 
   try_the_offer(tab)

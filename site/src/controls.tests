@@ -1,5 +1,5 @@
 import test_tabs { BrowserTab, css, wait }
-import ./playing { QuietSpeaker, door_beat, everyone, holder, outside, start }
+import ./playing { QuietSpeaker, Way, door_beat, everyone, holder, outside, press_by, start }
 import ./preferences { Pace }
 import ./singers { Caroler }
 import ./speaker { Speaker }
@@ -116,27 +116,10 @@ test "whoever the walk was paused on can still be sent in, at the fastest pace" 
   expect outside(tab) == "Otto Hugh Tom Maud Edie Nell Pip"
 }
 
-table Way       | is_key: Bool {
-  mouse         | false
-  finger        | false
-  screen_reader | false
-  space         | true
-  enter         | true
-}
-
-fn press_by(tab: BrowserTab, way: Way) {
-  match way {
-    :mouse => tab.click(css("#press"))
-    :finger => tab.tap(css("#press"))
-    :screen_reader => tab.fire_event(css("#press"), "click")
-    :space | :enter => tab.press_in(css("#press"), way.name)
-  }
-}
-
 // Walks on from a pause at a door, presses again `delay` milliseconds later, and starts over.
 fn press_twice(tab: BrowserTab, pace: Pace, beat: Int, first: Way, delay: Int, second: Way) {
   pause_at_door(tab, pace, beat)
-  press_by(tab, first)
+  press_by(tab, first, css("#press"))
   wait(Duration.from_ms(delay))
 
   // After a click, the holder's beat begins 0.3 seconds late, and until then only a key counts.
@@ -144,7 +127,7 @@ fn press_twice(tab: BrowserTab, pace: Pace, beat: Int, first: Way, delay: Int, s
   now = beat + max(walked, 0) / pace.doorstep_ms
   name = Caroler.all[min(now, 15) % 8].title
   is_offered = tab.texts(css("#press"))[0].starts_with("Send")
-  press_by(tab, second)
+  press_by(tab, second, css("#press"))
   sent: List<Text> = if walked >= 0 or second.is_key { [name] } else { [] }
   expect (first, delay, second, is_offered, indoors(tab))
     == (first, delay, second, walked >= 0 and now < 16, sent)

@@ -1,5 +1,5 @@
 import test_tabs { BrowserTab, css, open_tab, wait }
-import ./playing { QuietSpeaker, holder, outside, send_in, start }
+import ./playing { QuietSpeaker, Way, holder, outside, press_by, send_in, start }
 import ./speaker { Speaker }
 
 with test_tabs, Speaker = QuietSpeaker {}
@@ -68,7 +68,6 @@ test "Space starts the carol that a click on New carol brought" {
 }
 
 type Occasion = fresh | in_verse | at_door | paused | paused_at_door | started_over | ending
-type Way = mouse | finger | screen_reader | enter | space
 
 fn come_to(occasion: Occasion) -> BrowserTab {
   tab = if occasion == :fresh { open_tab("/?carol=9") } else { start() }
@@ -81,18 +80,6 @@ fn come_to(occasion: Occasion) -> BrowserTab {
   }
 
   tab
-}
-
-fn press_by(tab: BrowserTab, way: Way, label: Str) {
-  match way {
-    :mouse => tab.click(label)
-    :finger => tab.tap(label)
-    :screen_reader => {
-      tab.focus(label)
-      tab.fire_event(label, "click")
-    }
-    :enter | :space => tab.press_in(label, way.name)
-  }
 }
 
 test "whenever and however a new carol is taken, Space then starts it" {

@@ -42,15 +42,45 @@ pub fn outside(tab: BrowserTab) -> Text { tab.texts(css(".caroler:not(.leaving) 
 
 pub fn holder(tab: BrowserTab) -> Text { tab.texts(css(".holder .name")).join(" ") }
 
-// Sends these in at the next doors, and returns just after the following verse has begun.
-pub fn send_in(tab: BrowserTab, names: [Str]) {
+pub table Way   | is_key: Bool {
+  mouse         | false
+  finger        | false
+  screen_reader | false
+  space         | true
+  enter         | true
+}
+
+pub fn press_by(tab: BrowserTab, way: Way, target: Str) {
+  match way {
+    :mouse => tab.click(target)
+    :finger => tab.tap(target)
+    :screen_reader => {
+      tab.focus(target)
+      tab.fire_event(target, "click")
+    }
+    :space | :enter => tab.press_in(target, way.name)
+  }
+}
+
+// Sends these in at the next doors, and returns just after the following verse has begun. A test
+// can look at the page as each of them gets the lantern, and as their goodnight begins.
+pub fn send_in(
+  tab: BrowserTab,
+  names: [Str],
+  at_door: fn() = do_nothing,
+  at_goodnight: fn() = do_nothing,
+) {
   for name in names {
     tab.click("Hurry on")
     expect becomes_true(13s, () => holder(tab) == name)
+    at_door()
     tab.click("Send {name} in")
+    at_goodnight()
     wait(goodnight_time + 50ms)
   }
 }
+
+pub fn do_nothing() {}
 
 // Sends these in, and hurries through the solo to the ending.
 pub fn finish(order: [Str], carol: Int = 9) -> BrowserTab {

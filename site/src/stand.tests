@@ -1,4 +1,4 @@
-import test_tabs { BrowserTab, becomes_true, css, open_tab, wait }
+import test_tabs { BrowserTab, css, open_tab, wait }
 import ./playing {
   QuietSpeaker, best_way_home, door_time, goodnight_time, holder, outside, send_in, start,
   verse_time, walking_beat,
@@ -74,13 +74,11 @@ test "after the last door the words are of one voice, and Space has nobody to se
   expect picture_label(tab) == "A snowy lane, with 8 carolers"
   tab.click("Start singing")
   send_in(tab, best_way_home[..6])
-  tab.click("Hurry on")
-  expect becomes_true(13s, () => holder(tab) == "Edie")
-  tab.click("Send Edie in")
-  expect tab.is_visible("That leaves 1 voice.") and tab.texts(css("#press")) == ["Goodnight!"]
-  expect picture_label(tab) == "A snowy lane, with 1 caroler"
+  send_in(tab, ["Edie"], at_goodnight: () => {
+    expect tab.is_visible("That leaves 1 voice.") and tab.texts(css("#press")) == ["Goodnight!"]
+    expect picture_label(tab) == "A snowy lane, with 1 caroler"
+  })
 
-  wait(goodnight_time + 50ms)
   expect tab.texts(css("#press")) == ["Tom sings alone"]
   before = (tab.screen(), Speaker.play.calls.size, Speaker.hush.calls.size)
   tab.press("space")
