@@ -1,7 +1,8 @@
 // The echo on the page, from the end of the solo until the ending goes.
 import test_tabs { BrowserTab, css, wait }
-import ./cues { Cue, Tone }
+import ./cues { Cue }
 import ./music { pitch_name }
+import ./listening { Voice, is_all_cut_off, last_cues, voices_played }
 import ./playing { QuietSpeaker, best_way_home, finish, send_in, start, verse_time }
 import ./singers { Caroler }
 import ./speaker { Speaker }
@@ -13,14 +14,11 @@ const after_tom = "Bram C3, Otto C3, Hugh C4, Maud C4, Edie C5, Nell C5, Pip C5"
 // This returns a quarter of a second into the ending.
 fn hear_solo_out() { wait(verse_time + 200ms) }
 
-fn tones_in(cues: [Cue]) -> List<Tone> {
-  cues.filter_map(cue => if cue.sound is :voice(tone) { tone } else { none })
-}
-
 // Every voice that has come from indoors since the page was opened.
+fn echoes() -> List<Voice> { voices_played().filter(voice => voice.tone.is_indoors) }
+
 fn heard() -> Text {
-  tones = Speaker.play.calls.flat_map(call => tones_in(call.args.cues)).filter(it => it.is_indoors)
-  tones.map(it => "{it.who.title} {pitch_name(it.pitch)}").join(", ")
+  echoes().map(it => "{it.tone.who.title} {pitch_name(it.tone.pitch)}").join(", ")
 }
 
 // The marks in "The voices". Each singer's label has to end with theirs, or else with their breath.
@@ -37,13 +35,6 @@ fn marked(tab: BrowserTab) -> Text {
   marks.join(", ")
 }
 
-fn last_cues() -> List<Cue> { Speaker.play.calls[Speaker.play.calls.size - 1].args.cues }
-
-fn is_cut_off() -> Bool {
-  last_hush = Speaker.hush.calls.last()?.start_index else -1
-  Speaker.play.calls.all(call => call.start_index < last_hush)
-}
-
 // Carol 9's closing bells, as they were before there was an echo.
 fn closing_bells() -> List<Cue> {
   List.filled_by(5, at => Cue { sound: :bell([72, 75, 79, 84, 87][at]), delay: F64(at) / 2.0 })
@@ -55,7 +46,7 @@ test "the neighbors echo the last note together, with the bells, as the ending a
   wait(verse_time - 100ms)
   expect heard() == "" and marked(tab) == "" and tab.count(css(".ending")) == 0
   wait(100ms)
-  expect heard() == after_tom and not is_cut_off()
+  expect heard() == after_tom and not is_all_cut_off()
   expect marked(tab) == after_tom
   expect tab.is_visible("Bram, A♭2 to F3, 3 beats of breath, echoes C3")
   expect tab.count(css(".earned")) == 3
@@ -66,7 +57,7 @@ test "the neighbors echo the last note together, with the bells, as the ending a
   cues = last_cues()
   expect cues[..5] == closing_bells() and cues.size == 12
   expect cues[5..].all(cue => cue.delay == 0.0)
-  expect tones_in(cues).all(tone => tone.vowel == :oh and not tone.is_lead)
+  expect cues[5..].all(cue => cue.sound is :voice(tone) and tone.vowel == :oh and not tone.is_lead)
 }
 
 test "it lasts three beats at the walking pace" {
@@ -75,14 +66,13 @@ test "it lasts three beats at the walking pace" {
   send_in(tab, best_way_home)
   tab.click(pace)
   tab.click("Hurry on")
-  beat = Speaker.play.calls[Speaker.play.calls.size - 1].args.beat
-  expect tones_in(last_cues()).map(tone => tone.beats * F64(beat.ms())) == List.filled(7, ms)
+  expect echoes().map(it => it.tone.beats * F64(it.beat_length.ms())) == List.filled(7, ms)
 }
 
 test "a last note that's moved is echoed, after a hurried solo too" {
   tab = finish(["Tom", "Hugh", "Maud", "Otto", "Edie", "Nell", "Bram"])
   expect heard() == "Bram C3, Otto C3, Hugh C4, Tom C4, Maud C4, Edie C5, Nell C5"
-  expect marked(tab) == heard() and not is_cut_off()
+  expect marked(tab) == heard() and not is_all_cut_off()
   expect tab.texts(css(".ending .figure"))[1] == "210 of 224 notes, 105 moved"
 }
 
@@ -119,14 +109,14 @@ test "a mute during the solo leaves the marks, but nothing to hear, even once it
 test "muting, starting over or taking another carol cuts the echo off, for good" {
   tab = finish(best_way_home)
   wait(500ms)
-  expect not is_cut_off()
+  expect not is_all_cut_off()
   button = each("Mute", "Start over", "Walk it again", "New carol", "Another carol")
   tab.click(button)
-  expect is_cut_off()
+  expect is_all_cut_off()
   expect marked(tab) == if button == "Mute" { after_tom } else { "" }
   if button == "Mute" { tab.click("Mute") }
   wait(5s)
-  expect is_cut_off() and heard() == after_tom
+  expect is_all_cut_off() and heard() == after_tom
 }
 
 test "nothing else that's done during the ending cuts the echo off, or brings it again" {
@@ -138,7 +128,7 @@ test "nothing else that's done during the ending cuts the echo off, or brings it
   tab.click("How to play")
   tab.press("escape")
   wait(1m)
-  expect heard() == after_tom and marked(tab) == after_tom and not is_cut_off()
+  expect heard() == after_tom and marked(tab) == after_tom and not is_all_cut_off()
 }
 
 test "the same walk again ends with the same echo" {
@@ -147,12 +137,12 @@ test "the same walk again ends with the same echo" {
   hear_solo_out()
   wait(250ms)
   tab.click("Walk it again")
-  expect is_cut_off() and marked(tab) == ""
+  expect is_all_cut_off() and marked(tab) == ""
   tab.click("Start singing")
   send_in(tab, best_way_home)
   expect heard() == after_tom
   hear_solo_out()
-  expect heard() == "{after_tom}, {after_tom}" and not is_cut_off()
+  expect heard() == "{after_tom}, {after_tom}" and not is_all_cut_off()
   expect marked(tab) == after_tom
 }
 

@@ -1,4 +1,5 @@
 import test_tabs { BrowserTab, css, open_tab, wait }
+import ./listening { voices_played }
 import ./playing { QuietSpeaker, best_way_home, finish, outside, send_in, start }
 import ./score { Route }
 import ./speaker { Speaker }
@@ -96,11 +97,8 @@ test "the count of full chords is the number that were heard" {
   tab = start()
   wait(5m)
   var heard = Map<(Int, Bool), Set<Int>>()
-  for beat, call in Speaker.play.calls {
-    for cue in call.args.cues {
-      :voice(tone) = cue.sound else continue
-      heard.get_or_insert((beat, cue.delay > 0.0), Set<Int>()).add(tone.pitch % 12)
-    }
+  for voice in voices_played() {
+    heard.get_or_insert((voice.beat, voice.delay > 0.0), Set<Int>()).add(voice.tone.pitch % 12)
   }
 
   full = heard.count((_, tones) => tones.size == 3)

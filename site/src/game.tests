@@ -1,4 +1,5 @@
 import test_tabs { BrowserTab, css, wait }
+import ./listening { is_all_cut_off, voices_played }
 import ./playing { QuietSpeaker, start }
 import ./speaker { Speaker }
 
@@ -25,26 +26,13 @@ fn Ear.listen(edit self, steps: Int) {
   }
 }
 
-fn last_hush() -> Int { Speaker.hush.calls.last()?.start_index else -1 }
-
-fn is_hushed() -> Bool {
-  Speaker.play.calls.all(call => call.start_index < last_hush())
-}
-
 fn Ear.notes(self) -> List<Held> {
-  var notes = List<Held>()
-  for number, call in Speaker.play.calls {
-    if call.start_index < last_hush() { continue }
-    beat = F64(call.args.beat.ms())
-    for cue in call.args.cues {
-      :voice(tone) = cue.sound else continue
-      from = F64(@played_at[number]) + cue.delay * beat
-      to = from + tone.beats * beat
-      notes.push(Held { name: tone.who.title, from, to, shut_by: to + 0.45 * beat })
-    }
-  }
-
-  notes
+  voices_played().filter(voice => not voice.is_cut_off).map(voice => {
+    beat = F64(voice.beat_length.ms())
+    from = F64(@played_at[voice.beat]) + voice.delay * beat
+    to = from + voice.tone.beats * beat
+    Held { name: voice.tone.who.title, from, to, shut_by: to + 0.45 * beat }
+  })
 }
 
 fn Ear.compare(self, tab: BrowserTab, is_muted: Bool) {
@@ -55,7 +43,7 @@ fn Ear.compare(self, tab: BrowserTab, is_muted: Bool) {
   expect Set.of(heard).size == heard.size
 
   // After a mute, the sound comes back with the next beat.
-  if is_hushed() { return }
+  if is_all_cut_off() { return }
   open = notes.filter(it => it.from - slack <= now <= it.shut_by + 1.0).map(it => it.name)
   expect drawn.filter(name => not open.has(name)) == []
 }

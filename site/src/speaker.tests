@@ -2,6 +2,7 @@ import test_tabs { css, open_tab, wait }
 import ./carol { Number, compose }
 import ./cues { Cue, Tone }
 import ./music { pitch_name }
+import ./listening { voices_played }
 import ./playing {
   QuietSpeaker, door_time, goodnight_time, send_in, start, verse_time, walking_beat,
 }
@@ -10,14 +11,7 @@ with test_tabs, Speaker = QuietSpeaker {}
 
 // Each note of the lead voice so far, with the beat that it starts on.
 fn lead_notes() -> List<(F64, Tone)> {
-  var notes = List<(F64, Tone)>()
-  for beat, call in Speaker.play.calls {
-    for cue in call.args.cues {
-      if cue.sound is :voice(tone) and tone.is_lead { notes.push((F64(beat) + cue.delay, tone)) }
-    }
-  }
-
-  notes
+  voices_played().filter(it => it.tone.is_lead).map(it => (F64(it.beat) + it.delay, it.tone))
 }
 
 test "the first line is played as it's written" {
