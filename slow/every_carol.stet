@@ -8,7 +8,7 @@ import /site/src/relay
 import /site/src/singers { Caroler }
 import /site/src/transcript { transcript }
 
-// Read the top of site/src/links.tests before you change this.
+// Read the top of site/src/puzzles.tests before you change this.
 const pinned = "b49781d1345f86ff"
 
 data Finding { number: Number, is_fair: Bool, digest: [u8; 32] }

@@ -98,13 +98,6 @@ test "a door opens for the choir, and its window lights once someone is home" {
   expect tab.texts(css(".lit .number")) == ["1"] and tab.count(css(".open")) == 0
 }
 
-test "the page fits a small phone, and the whole choir is in the picture" {
-  tab = open_tab("/")
-  tab.resize(340, 700)
-  expect not tab.overflows_horizontally(css("html"))
-  expect tab.bounding_box(css(".holder .tag")).x >= tab.bounding_box(css(".scene")).x
-}
-
 test "no run of clicks and keys breaks the page" {
   set_time_limit(120s)
   tab = start()

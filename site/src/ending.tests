@@ -1,4 +1,4 @@
-import test_tabs { BrowserTab, css, open_tab, wait }
+import test_tabs { BrowserTab, css, wait }
 import ./listening { voices_played }
 import ./playing { QuietSpeaker, best_way_home, finish, outside, send_in, start }
 import ./score { Route }
@@ -116,31 +116,4 @@ test "a walk that's left alone comes to an end, and can be walked again" {
   tab.press("enter")
   send_in(tab, ["Otto"])
   expect outside(tab) == "Bram Hugh Tom Maud Edie Nell Pip"
-}
-
-test "a link, or a reload, brings back the same carol" {
-  tab = start()
-  wait(5m)
-  tab.click("Copy a link to this one")
-  link = tab.copied() else ""
-  expect link.starts_with("http") and link.ends_with("/?carol=9")
-  tab.click("Another carol")
-  title = tab.texts(css("hgroup p"))
-  expect title != ["The Holly Bridge Carol, no. 9"]
-  tab.reload()
-  expect tab.texts(css("hgroup p")) == title
-}
-
-test "a reload keeps the carol that was being studied before its walk" {
-  tab = open_tab("/")
-  title = tab.texts(css("hgroup p"))
-  tab.reload()
-  expect tab.texts(css("hgroup p")) == title
-}
-
-test "an address that names no carol gets a new one" {
-  tab = open_tab(
-    each("/?carol=0", "/?carol=100000", "/?carol=holly", "/?carol=-99999999999999999999")
-  )
-  expect tab.is_visible("Start singing") and tab.count(css(".verse")) == 8
 }

@@ -1,5 +1,5 @@
 // Nothing is cut off, in any window that's at least 320 wide and 390 high.
-import test_tabs { BoundingBox, BrowserTab, css, open_blank_tab, wait }
+import test_tabs { BoundingBox, BrowserTab, css, open_blank_tab, open_tab, wait }
 import ./playing { QuietSpeaker, best_way_home, send_in }
 import ./speaker { Speaker }
 
@@ -53,6 +53,13 @@ test "the ending's picture holds the star, every candle and the soloist" {
 
   tab.resize(1366, 650)
   expect tab.bounding_box(css("main")).height <= 650.0
+}
+
+test "the page fits a small phone, and the whole choir is in the picture" {
+  tab = open_tab("/")
+  tab.resize(340, 700)
+  expect not tab.overflows_horizontally(css("html"))
+  expect tab.bounding_box(css(".holder .tag")).x >= tab.bounding_box(css(".scene")).x
 }
 
 test "the smallest phone shows the whole toolbar, and doesn't scroll sideways" {
