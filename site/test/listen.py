@@ -1,7 +1,8 @@
 #!/usr/bin/env python3
 """Plays walks on the built page in Chromium, and checks the sound that comes out.
 
-This only serves the page with ear.js in it, which does the listening and reports what it found.
+This only serves the page with ear.js in it, once for each of the scenarios in ear/scenarios.
+They do the listening, and report what they found.
 """
 import http.server
 import json
@@ -15,16 +16,14 @@ import threading
 from pathlib import Path
 from urllib.parse import unquote
 
-# The fastest pace has the shortest notes. The slowest shows that lengths follow the pace.
-# The first walk loses its last note, so it has no echo.
-WALKS = [
-    "carol=3&pace=Stride",
-    "carol=9&pace=Amble&echoed",
-    "carol=9&pace=Amble&interrupted",
-    "carol=9&pace=Walk&suspended",
-    "carol=9&pace=Stride&scattered",
-    "carol=9&pace=Amble&waking",
-    "carol=9&pace=Walk&refused",
+SCENARIOS = [
+    "walkWithoutEcho",
+    "walkWithEcho",
+    "interruptions",
+    "longSuspension",
+    "scatteredSuspensions",
+    "slowWaking",
+    "refusedAudio",
 ]
 SECONDS_ALLOWED = 240
 
@@ -37,14 +36,15 @@ class Handler(http.server.SimpleHTTPRequestHandler):
         super().__init__(*args, directory=site)
 
     def do_GET(self):
-        if self.path == "/ear.js":
-            self.reply("text/javascript", Path(__file__).with_name("ear.js").read_text())
+        if self.path == "/ear.js" or self.path.startswith("/ear/"):
+            self.reply("text/javascript", (Path(__file__).parent / self.path[1:]).read_text())
         elif self.path.startswith("/report?"):
             self.reply("text/plain", "")
             reports.put(json.loads(unquote(self.path.removeprefix("/report?"))))
         elif self.path.startswith("/?"):
             page = (site / "index.html").read_text()
-            self.reply("text/html", page.replace("</title>", '</title><script src="/ear.js"></script>'))
+            ear = '<script type="module" src="/ear.js"></script>'
+            self.reply("text/html", page.replace("</title>", f"</title>{ear}"))
         else:
             super().do_GET()
 
@@ -82,9 +82,9 @@ def main():
     server = http.server.ThreadingHTTPServer(("127.0.0.1", 0), Handler)
     threading.Thread(target=server.serve_forever, daemon=True).start()
     fault_count = 0
-    for walk in WALKS:
-        report = listen(f"http://127.0.0.1:{server.server_port}/?{walk}")
-        print(f"{walk}: heard {report['heard']}")
+    for scenario in SCENARIOS:
+        report = listen(f"http://127.0.0.1:{server.server_port}/?scenario={scenario}")
+        print(f"{scenario}: heard {report['heard']}")
         for fault in report["faults"]:
             print(f"  {fault}")
         fault_count += len(report["faults"])
