@@ -28,16 +28,18 @@ const breath_gap = 0.45
 const lowest_bell = 67
 const echo_beats = 3.0
 
-pub fn on_beat(song: Carol, walk: Walk, steps: [Step], after_hush: Bool = false) -> List<Cue> {
+// `was_cut_off` says that the sound has been cut off since the last beat, by a hush or by suspended
+// audio, so that a long note has to be taken up again.
+pub fn on_beat(song: Carol, walk: Walk, steps: [Step], was_cut_off: Bool = false) -> List<Cue> {
   // In a verse, the voices are those of the steps that are due on this beat. At a door only the
   // holder hums, within their range. At the end the voices are those of the echo, and during a
   // goodnight nobody sings.
-  claim if walk.stage == :singing { is_all_heard(steps, walk.beat, after_hush, result) }
+  claim if walk.stage == :singing { is_all_heard(steps, walk.beat, was_cut_off, result) }
   claim if walk.stage == :finished { is_all_echoed(song, walk, steps, result) }
   claim every cue in result {
     if cue.sound is :voice(tone) {
       match walk.stage {
-        :singing => is_called_for(tone, steps, walk.beat, after_hush)
+        :singing => is_called_for(tone, steps, walk.beat, was_cut_off)
         :doorstep => is_in_range(tone, song.singer(walk.holder()))
         :goodnight => false
         :finished => is_echo(tone, song, walk, steps)
@@ -48,7 +50,7 @@ pub fn on_beat(song: Carol, walk: Walk, steps: [Step], after_hush: Bool = false)
   tonic = song.verses[walk.verse].tonic
   home = Chord { root: tonic, is_minor: song.mode == :minor }
   match walk.stage {
-    :singing => [Cue { sound: :footstep }] + voices(steps, walk.beat, after_hush)
+    :singing => [Cue { sound: :footstep }] + voices(steps, walk.beat, was_cut_off)
     :doorstep => at_door(song, walk, home)
 
     // The bells spell out the next verse's dominant, which leads the ear into its key.
@@ -60,16 +62,16 @@ pub fn on_beat(song: Carol, walk: Walk, steps: [Step], after_hush: Bool = false)
   }
 }
 
-fn voices(steps: [Step], beat: Int, after_hush: Bool = false) -> List<Cue> {
-  claim is_all_heard(steps, beat, after_hush, result)
+fn voices(steps: [Step], beat: Int, was_cut_off: Bool = false) -> List<Cue> {
+  claim is_all_heard(steps, beat, was_cut_off, result)
   claim every cue in result {
-    cue.sound is :voice(tone) and is_called_for(tone, steps, beat, after_hush)
+    cue.sound is :voice(tone) and is_called_for(tone, steps, beat, was_cut_off)
   }
 
   var cues = List<Cue>()
   first_tick = beat * ticks_per_beat
   for step in steps {
-    start = if after_hush and step.note.sounds_at(first_tick) {
+    start = if was_cut_off and step.note.sounds_at(first_tick) {
       first_tick
     } else {
       step.note.start
@@ -136,16 +138,16 @@ fn bell(chord: Chord, rung: Int) -> Cue {
 
 fn in_beats(ticks: Int) -> F64 { F64(ticks) / F64(ticks_per_beat) }
 
-// A note is due on the beat that it begins in. If a hush has cut it off, the rest of it is due
-// again.
-spec fn is_due(note: Note, beat: Int, after_hush: Bool) -> Bool {
+// A note is due on the beat that it begins in. If the sound was cut off during it, the rest of it
+// is due again.
+spec fn is_due(note: Note, beat: Int, was_cut_off: Bool) -> Bool {
   note.start / ticks_per_beat == beat
-    or (after_hush and note.start < beat * ticks_per_beat < note.start + note.ticks)
+    or (was_cut_off and note.start < beat * ticks_per_beat < note.start + note.ticks)
 }
 
-spec fn is_all_heard(steps: [Step], beat: Int, after_hush: Bool, cues: [Cue]) -> Bool {
+spec fn is_all_heard(steps: [Step], beat: Int, was_cut_off: Bool, cues: [Cue]) -> Bool {
   every step in steps {
-    if is_due(step.note, beat, after_hush) {
+    if is_due(step.note, beat, was_cut_off) {
       every sung in step.voices {
         any cue in cues { cue.sound is :voice(tone) and plays(tone, sung) }
       }
@@ -153,9 +155,9 @@ spec fn is_all_heard(steps: [Step], beat: Int, after_hush: Bool, cues: [Cue]) ->
   }
 }
 
-spec fn is_called_for(tone: Tone, steps: [Step], beat: Int, after_hush: Bool) -> Bool {
+spec fn is_called_for(tone: Tone, steps: [Step], beat: Int, was_cut_off: Bool) -> Bool {
   any step in steps {
-    is_due(step.note, beat, after_hush) and any sung in step.voices { plays(tone, sung) }
+    is_due(step.note, beat, was_cut_off) and any sung in step.voices { plays(tone, sung) }
   }
 }
 

@@ -30,8 +30,9 @@ pub var is_link_damaged = router.query("carol") is not none and linked_number() 
 // A press or a hurry cuts a beat short, and changing this starts the next one at once.
 var interruptions = 0
 
-// Whether the sound has been cut off since the last beat was played.
-var was_hushed = false
+// Whether the game has cut the sound off since the last beat was played. The browser can too, which
+// only the speaker knows.
+var was_cut_off = false
 
 // Whether a click has only just ended a pause at a door.
 var is_settling = false
@@ -84,7 +85,7 @@ fn random_number() -> Number { 1 + Random.below(highest_number) }
 
 fn hush() {
   Speaker.hush()
-  @was_hushed = true
+  @was_cut_off = true
 }
 
 pub fn start_over() {
@@ -172,9 +173,9 @@ task keep_time {
   loop {
     if not preferences.is_muted {
       length = if @is_settling { settling_time + @beat_length } else { @beat_length }
-      after_hush = @was_hushed or Speaker.was_cut_off()
-      Speaker.play(cues.on_beat(@song, @walk, @steps, after_hush: after_hush), length)
-      @was_hushed = false
+      if Speaker.was_cut_off() { @was_cut_off = true }
+      Speaker.play(cues.on_beat(@song, @walk, @steps, was_cut_off: @was_cut_off), length)
+      @was_cut_off = false
     }
 
     if @walk.stage == :finished { return }

@@ -7,9 +7,12 @@ pub port Speaker {
   // A browser allows sound only after a click or a key press, so call this from its handler.
   wake()
   play(cues: [Cue], beat: Duration)
+
+  // Cuts off all that has been played.
   hush()
 
-  // Whether the browser has kept the last beat from being heard out, by suspending the audio.
+  // Whether the browser has cut the last beat off, or kept it from starting, by suspending the
+  // audio.
   was_cut_off() -> Bool
 }
 
@@ -31,7 +34,7 @@ data Rig {
 }
 
 var rig: Rig? = none
-var is_cut_off = false
+var was_cut_off = false
 
 pub data WebSpeaker {}
 
@@ -39,7 +42,7 @@ pub WebSpeaker is Speaker {
   fn wake(self) { switch_on() }
   fn play(self, cues: [Cue], beat: Duration) { play_beat(cues, beat) }
   fn hush(self) { fade_out() }
-  fn was_cut_off(self) -> Bool { speaker.is_cut_off }
+  fn was_cut_off(self) -> Bool { speaker.was_cut_off }
 }
 
 // If the browser has no audio, or refuses it, the game is played in silence.
@@ -57,20 +60,23 @@ fn switch_on() {
 action play_beat(cues: [Cue], beat: Duration) {
   restart if running
 
-  @is_cut_off = true
+  // The beat counts as cut off until it's scheduled, since it may yet be dropped, or still be
+  // waiting when the next beat asks.
+  @was_cut_off = true
   drawn_at = Clock.monotonic()
   if not is_running() { await until not resume.running }
   delay = Clock.monotonic() - drawn_at
   if not is_running() or delay >= beat { return }
   if edit @rig is some(rig) { rig.play(cues, in_seconds(beat), in_seconds(delay)) }
-  @is_cut_off = false
+  @was_cut_off = false
 }
 
 fn is_running() -> Bool { @rig is some(rig) and rig.context.state == :running }
 
 fn in_seconds(time: Duration) -> F64 { F64(time.ms()) / 1000.0 }
 
-// What was sounding as the audio stopped would go on when it's back, even the lane's echo of it.
+// What was sounding as the audio stopped would go on when it's back, and so would its
+// reverberation.
 task cut_off_when_suspended {
   run while @rig is not none
 
@@ -80,7 +86,7 @@ task cut_off_when_suspended {
     if is_running() { continue }
     if @rig is some(rig) { rig.outlet.disconnect() }
     @rig = set_up(context)
-    @is_cut_off = true
+    @was_cut_off = true
   }
 }
 

@@ -93,12 +93,12 @@ pub fn noise(context: BaseAudioContext, fade: F64) -> AudioBuffer {
   buffer
 }
 
-// The way to the loudspeakers, with the echo of a lane between houses.
+// The way to the loudspeakers, with the reverberation of a lane between houses.
 pub fn open_air(context: BaseAudioContext, output: AudioNode) -> AudioNode {
   input = GainNode(context)
   limiter = DynamicsCompressorNode(context, threshold: -8, knee: 6, ratio: 12)
   input.connect(limiter).connect(output)
-  echo = ConvolverNode(context, buffer: noise(context, 6.0))
-  input.connect(echo).connect(GainNode(context, gain: 0.45)).connect(limiter)
+  reverberation = ConvolverNode(context, buffer: noise(context, 6.0))
+  input.connect(reverberation).connect(GainNode(context, gain: 0.45)).connect(limiter)
   input
 }
