@@ -1,4 +1,5 @@
 // The one big button, whose job follows the walk, and the small ones beside it.
+import browser
 import icons { Icon }
 import ./game
 import ./walk { doorstep_beats, verse_beats, verse_count }
@@ -15,6 +16,14 @@ fn label() -> Text {
     (_, :singing) if walk.verse == verse_count - 1 => "{walk.holder().title} sings alone"
     (_, :singing) => "Next door in {verse_beats - walk.beat}"
   }
+}
+
+pub fn take_new_carol() {
+  game.compose_another()
+
+  // If the focus stayed on the button that asked for this carol, Space would replace it. At the
+  // ending there's no big button yet, and it takes the focus as it appears.
+  if document.get_element_by_id("press") is some(button) { button.focus(prevent_scroll: true) }
 }
 
 pub view Controls() {

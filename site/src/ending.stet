@@ -2,6 +2,7 @@
 import browser
 import icons { Icon }
 import widgets/toasts
+import ./controls { take_new_carol }
 import ./game
 import ./score { Tally }
 import ./verdict { Verdict, judge }
@@ -72,7 +73,7 @@ pub view Ending() {
     <button class.primary={not @verdict.is_tune_whole()} on.click={game.start_over()}>
       "Walk it again"
     </button>
-    <button class.primary={@verdict.is_tune_whole()} on.click={game.compose_another()}>
+    <button class.primary={@verdict.is_tune_whole()} on.click={take_new_carol()}>
       "Another carol"
     </button>
     <button class="ghost small" on.click={await copy_link()}>

@@ -1,8 +1,7 @@
 // The game that's being played, and the clock that moves it on.
-import browser
-import router
 import ./carol { Carol, Number, compose, highest_number }
 import ./cues
+import ./links
 import ./music { ticks_per_beat }
 import ./preferences
 import ./rendition { Step, render }
@@ -18,14 +17,14 @@ const settling_time = 300ms
 // A finger that moves more than this many pixels is swiping.
 const tap_radius = 10.0
 
-pub var song = compose(linked_number() else random_number())
+pub var song = compose(links.named_carol() else random_number())
 pub var walk = Walk()
 pub var motion = Motion.waiting
 pub var attempt = 1
 var is_offbeat = false
 
 // Whether this carol stands in for one that the link didn't name, and has yet to be started.
-pub var is_link_damaged = router.query("carol") is not none and linked_number() is none
+pub var is_link_damaged = links.is_damaged()
 
 // A press or a hurry cuts a beat short, and changing this starts the next one at once.
 var interruptions = 0
@@ -79,8 +78,6 @@ pub live sounding: Step? = if @tick is some(now) {
   none
 }
 
-fn linked_number() -> Number? { Number.of(try (try router.query("carol")).to_int()) }
-
 fn random_number() -> Number { 1 + Random.below(highest_number) }
 
 fn hush() {
@@ -100,10 +97,6 @@ pub fn compose_another() {
   @song = compose(random_number())
   @is_link_damaged = false
   start_over()
-
-  // If the focus stayed on the button that asked for this carol, Space would replace it. At the
-  // ending there's no big button yet, and it takes the focus as it appears.
-  if document.get_element_by_id("press") is some(button) { button.focus(prevent_scroll: true) }
 }
 
 pub fn walk_on(by_click: Bool = false) {
@@ -214,7 +207,7 @@ fn wait_until(deadline: MonotonicTime) -> MonotonicTime {
 task name_carol_in_address {
   restart on @song.number
 
-  router.replace("?carol={@song.number}")
+  links.put_in_address(@song.number)
 }
 
 task hush_when_muted {

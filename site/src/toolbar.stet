@@ -1,5 +1,6 @@
 // The settings and commands at the top of the page.
 import icons { Icon }
+import ./controls { take_new_carol }
 import ./game
 import ./help { Help }
 import ./preferences { Pace }
@@ -41,7 +42,7 @@ pub view Toolbar() {
     >
       <Icon name={icons.rotate_ccw}/><span class="wide-only">"Start over"</span>
     </button>
-    <button class="ghost small" aria-label="New carol" on.click={game.compose_another()}>
+    <button class="ghost small" aria-label="New carol" on.click={take_new_carol()}>
       <Icon name={icons.music}/><span class="wide-only">"New carol"</span>
     </button>
     <button class="ghost small" aria-label="How to play" on.click={show_help()}>
