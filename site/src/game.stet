@@ -163,33 +163,43 @@ task keep_time {
 
   // Each wait is until a deadline, so that timers that run late don't drag the tempo.
   var due = Clock.monotonic()
-  loop {
-    if not preferences.is_muted {
-      length = if @is_settling { settling_time + @beat_length } else { @beat_length }
-      if Speaker.was_cut_off() { @was_cut_off = true }
-      Speaker.play(cues.on_beat(@song, @walk, @steps, was_cut_off: @was_cut_off), length)
-      @was_cut_off = false
-    }
+  play_beat()
 
-    if @walk.stage == :finished { return }
-
-    // The holder hums at once, but their beat is only counted from when a click can send them in.
-    if @is_settling {
-      await sleep(settling_time)
-      @is_settling = false
-      due = Clock.monotonic()
-    }
-
-    // After a stall, the next holder still gets a whole beat.
-    if Clock.monotonic() - due > 100ms { due = Clock.monotonic() }
-    half_beat = @beat_length / 2
-    for is_second_half in [false, true] {
-      @is_offbeat = is_second_half
-      due = await wait_until(due + half_beat)
-    }
-
-    @walk.advance()
+  // The holder hums at once, but their beat is only counted from when a click can send them in.
+  if @is_settling {
+    await sleep(settling_time)
+    @is_settling = false
+    due = Clock.monotonic()
   }
+
+  while @walk.stage != :finished {
+    due = await count_beat(allow_for_stall(due))
+    @walk.advance()
+    play_beat()
+  }
+}
+
+fn play_beat() {
+  if preferences.is_muted { return }
+  length = if @is_settling { settling_time + @beat_length } else { @beat_length }
+  if Speaker.was_cut_off() { @was_cut_off = true }
+  Speaker.play(cues.on_beat(@song, @walk, @steps, was_cut_off: @was_cut_off), length)
+  @was_cut_off = false
+}
+
+// After a stall the beat is counted from now, so that the next holder still gets a whole one.
+fn allow_for_stall(start: MonotonicTime) -> MonotonicTime {
+  now = Clock.monotonic()
+  if now - start > 100ms { now } else { start }
+}
+
+// Waits out both halves of a beat, and returns the time that the next one is due.
+fn count_beat(start: MonotonicTime) -> MonotonicTime {
+  half_beat = @beat_length / 2
+  @is_offbeat = false
+  halfway = await wait_until(start + half_beat)
+  @is_offbeat = true
+  await wait_until(halfway + half_beat)
 }
 
 // Time stands still under a finger, so this returns the deadline as fingers have put it back.
