@@ -1,21 +1,17 @@
-// The game that's being played, and the clock that moves it on.
+// The game that's being played, and the clock that moves it on. presses.stet decides what counts as
+// a press, and when a door has to wait for one.
 import ./carol { Carol, Number, compose, highest_number }
 import ./cues
 import ./links
 import ./music { ticks_per_beat }
 import ./preferences
+import ./presses
 import ./rendition { Step, render }
 import ./singers { Caroler }
 import ./speaker { Speaker }
 import ./walk { Walk }
 
 pub type Motion = waiting | walking | paused
-
-// A second click within this time may be the other half of a double click.
-const settling_time = 300ms
-
-// A finger that moves more than this many pixels is swiping.
-const tap_radius = 10.0
 
 pub var song = compose(links.named_carol() else random_number())
 pub var walk = Walk()
@@ -26,26 +22,15 @@ var is_offbeat = false
 // Whether this carol stands in for one that the link didn't name, and has yet to be started.
 pub var is_link_damaged = links.is_damaged()
 
-// A press or a hurry cuts a beat short, and changing this starts the next one at once.
+// If the choir is walking, changing this starts a beat at once.
 var interruptions = 0
 
 // Whether the game has cut the sound off since the last beat was played. The browser can too, which
 // only the speaker knows.
 var was_cut_off = false
 
-// Whether a click has only just ended a pause at a door.
-var is_settling = false
-
-// Where each finger went down on the big button, for as long as it may yet send the holder in.
-var fingers = Map<Int, (F64, F64)>()
-pub live is_touched = not @fingers.is_empty()
-
-// A touch never outlasts the offer that it began on.
-tested claim if @is_touched { @can_click_to_send }
-
 pub live is_walking = @motion == :walking and @walk.stage != :finished
 pub live is_at_door = @is_walking and @walk.stage == :doorstep
-pub live can_click_to_send = @is_at_door and not @is_settling
 
 pub live beat_length = Duration.from_ms(
   if @walk.stage == :doorstep { preferences.pace.doorstep_ms } else { preferences.pace.walking_ms }
@@ -85,9 +70,15 @@ fn hush() {
   @was_cut_off = true
 }
 
-pub fn start_over() {
+// Whatever the player does to end a beat early goes through here.
+fn interrupt() {
   hush()
-  @fingers.clear()
+  presses.stop_waiting()
+  @interruptions += 1
+}
+
+pub fn start_over() {
+  interrupt()
   @walk = Walk()
   @motion = :waiting
   @attempt += 1
@@ -99,62 +90,29 @@ pub fn compose_another() {
   start_over()
 }
 
-pub fn walk_on(by_click: Bool = false) {
+pub fn walk_on() {
   Speaker.wake()
   @motion = :walking
   @is_link_damaged = false
-  @is_settling = by_click and @walk.stage == :doorstep
 }
 
 pub fn pause() {
   if not @is_walking { return }
-  hush()
-  @fingers.clear()
+  interrupt()
   @motion = :paused
 }
 
-// The big button's job, when a key presses it.
-pub fn press() {
-  if @is_walking { send_holder_in() } else { walk_on() }
-}
-
-// Its job for a click.
-pub fn click() {
-  if not @is_walking { walk_on(by_click: true) } else if @can_click_to_send { send_holder_in() }
-}
-
-// A tap and a swipe begin alike, so the door waits to see which this is.
-pub fn put_finger_down(finger: PointerEvent) {
-  if @can_click_to_send { @fingers[finger.id] = (finger.client_x, finger.client_y) }
-}
-
-pub fn move_finger(finger: PointerEvent) {
-  (x, y) = @fingers.get(finger.id) else return
-  if (finger.client_x - x).hypot(finger.client_y - y) > tap_radius { forget_finger(finger) }
-}
-
-pub fn lift_finger(finger: PointerEvent) {
-  move_finger(finger)
-  if @fingers.has(finger.id) { send_holder_in() }
-}
-
-pub fn forget_finger(finger: PointerEvent) { _ = @fingers.swap_remove(finger.id) }
-
-fn send_holder_in() {
+pub fn send_holder_in() {
   if not @is_at_door { return }
-  hush()
-  @fingers.clear()
+  interrupt()
   @walk.press()
-  @is_settling = false
-  @interruptions += 1
 }
 
 // Skips the rest of the verse. It counts just as if it had been sung.
 pub fn hurry() {
   if not @is_walking or @walk.stage != :singing { return }
-  hush()
+  interrupt()
   while @walk.stage == :singing { @walk.advance() }
-  @interruptions += 1
 }
 
 task keep_time {
@@ -166,9 +124,8 @@ task keep_time {
   play_beat()
 
   // The holder hums at once, but their beat is only counted from when a click can send them in.
-  if @is_settling {
-    await sleep(settling_time)
-    @is_settling = false
+  if presses.is_settling {
+    await presses.wait_until_settled()
     due = Clock.monotonic()
   }
 
@@ -181,7 +138,7 @@ task keep_time {
 
 fn play_beat() {
   if preferences.is_muted { return }
-  length = if @is_settling { settling_time + @beat_length } else { @beat_length }
+  length = if presses.is_settling { presses.settling_time + @beat_length } else { @beat_length }
   if Speaker.was_cut_off() { @was_cut_off = true }
   Speaker.play(cues.on_beat(@song, @walk, @steps, was_cut_off: @was_cut_off), length)
   @was_cut_off = false
@@ -206,10 +163,10 @@ fn count_beat(start: MonotonicTime) -> MonotonicTime {
 fn wait_until(deadline: MonotonicTime) -> MonotonicTime {
   var due = deadline
   loop {
-    await race(() => await sleep(due - Clock.monotonic()), () => { await until @is_touched })
-    if not @is_touched { return due }
+    await race(() => await sleep(due - Clock.monotonic()), () => { await until presses.is_touched })
+    if not presses.is_touched { return due }
     time_left = due - Clock.monotonic()
-    await until not @is_touched
+    await until not presses.is_touched
     due = Clock.monotonic() + time_left
   }
 }

@@ -2,6 +2,7 @@
 import widgets/shortcuts { Command, Listener }
 import ./game
 import ./preferences
+import ./presses
 
 pub type Shortcut = press | pause | hurry | mute
 
@@ -22,7 +23,7 @@ pub fn handle(event: KeyEvent) {
   // A key that's held down mustn't send in whoever has the lantern first.
   if event.repeat { return }
   match shortcut {
-    :press => game.press()
+    :press => presses.press_by_key()
     :pause => if game.is_walking { game.pause() } else { game.walk_on() }
     :hurry => game.hurry()
     :mute => preferences.toggle_sound()
