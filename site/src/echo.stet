@@ -20,9 +20,9 @@ pub fn echo_of(singer: Singer, walk: Walk, solo: [Step]) -> Int? {
 
   if walk.stage != :finished or not walk.indoors.has(singer.who) { return none }
   last = try solo.last()
-  lead = try last.voices.first_where(it => it.is_melody)
+  melody = try last.melody()
   middle = (singer.lowest + singer.highest).floor_div(2)
-  below = middle - tone_of(middle - lead.pitch)
+  below = middle - tone_of(middle - melody.pitch)
   above = below + octave
   pitch = if singer.strain(below) <= singer.strain(above) { below } else { above }
 

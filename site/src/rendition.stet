@@ -13,19 +13,22 @@ pub data Sung { singer: Singer, pitch: Int, is_melody: Bool }
 // A note of the tune as it's written, and all that's sung during it.
 pub data Step { note: Note, voices: List<Sung>, ends_phrase: Bool }
 
+// The voice that has the melody, unless the note is lost.
+pub fn Step.melody(self) -> read Sung? { @voices.first_where(it => it.is_melody) }
+
 pub fn Step.lead(self) -> Caroler? {
   claim match result {
     some(who) => @voices.any(it => it.is_melody and it.singer.who == who)
     none => not @voices.any(it => it.is_melody)
   }
 
-  @voices.first_where(it => it.is_melody)?.singer.who
+  @melody()?.singer.who
 }
 
 // It's read from the voice that has the melody, so it's just what is heard.
 pub fn Step.fate(self) -> Fate {
-  lead = @voices.first_where(it => it.is_melody) else return :lost
-  if lead.pitch == @note.pitch { :as_written } else { :moved(lead.pitch - @note.pitch) }
+  sung = @melody() else return :lost
+  if sung.pitch == @note.pitch { :as_written } else { :moved(sung.pitch - @note.pitch) }
 }
 
 // Whether the root, the third and the fifth are all sung.
