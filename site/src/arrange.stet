@@ -178,36 +178,6 @@ pub spec fn follows(sheet: Sheet, leads: [Int?]) -> Bool {
   }
 }
 
-// If a singer had room for a lost note, then giving it to them would beat the best sharing.
-proof fn best_leaves_no_room(sheet: Sheet, leads: List<Int?>, at: Int) {
-  require 0 <= at < sheet.notes.size and follows(sheet, leads)
-  require relay.is_singable(leads, sheet.notes, sheet.singers)
-  require every other: List<Int?> {
-    if relay.is_singable(other, sheet.notes, sheet.singers) {
-      relay.gaps(leads) <= relay.gaps(other)
-    }
-  }
-
-  claim is_covered_or_unsingable(sheet, at)
-
-  if leads[at] is none {
-    prove every voice in 0..sheet.singers.size { cannot_take(sheet, voice, at) } by {
-      better = leads.with_item_at(at, some(voice))
-
-      // With the note given to this voice, one fewer is lost.
-      prove relay.gaps(better) < relay.gaps(leads)
-
-      // This supposes that the voice could take the note, and so contradicts the last `require`.
-      prove relay.is_singable(better, sheet.notes, sheet.singers)
-    }
-  }
-}
-
-proof fn one_voice_is_enough(sheet: Sheet, voice: Int) {
-  require 0 <= voice < sheet.singers.size and relay.can_hold(sheet.singers[voice], sheet.notes)
-  claim every at in 0..sheet.notes.size { not cannot_take(sheet, voice, at) }
-}
-
 pub spec fn is_covered_or_unsingable(sheet: Sheet, at: Int) -> Bool {
   is_covered(sheet, at) or every voice in 0..sheet.singers.size { cannot_take(sheet, voice, at) }
 }

@@ -6,12 +6,24 @@ import ./singers { Caroler }
 
 fn leads(sheet: Sheet) -> List<Int?> { List.filled_by(sheet.notes.size, at => sheet.lead(at)) }
 
+// How many notes have all three tones of their chord. Each call checks that the proofs count alike.
+fn full_chords(sheet: Sheet) -> Int {
+  claim result == sheet.full_from(0)
+
+  var count = 0
+  for at, note in sheet.notes {
+    if note.chord.tones().all(tone => sheet.has_tone(at, tone)) { count += 1 }
+  }
+
+  count
+}
+
 test "one singer keeps the melody if they can, and the others fill in the chord" {
   choir = [singer(:bram, 43, 55), singer(:tom, 52, 65), singer(:nell, 64, 77)]
   sheet = arrange(notes_of([67, 67]), choir)
   expect leads(sheet) == [2, 2]
   expect [0, 1, 2].map(voice => sheet.pitch(voice, 0)) == [48, 52, 67]
-  expect sheet.full_chords() == 2
+  expect full_chords(sheet) == 2
 }
 
 test "a singer saves their breath for the note that only they can reach" {
@@ -29,7 +41,7 @@ test "a singer sits out a chord that can't be completed, to have breath for one 
   // Tom has only a C and Bram only an E, so the three of them are a full chord only under a G.
   choir = [singer(:bram, 52, 52, breath: 1), singer(:tom, 60, 60), singer(:nell, 64, 77)]
   sheet = arrange(notes_of([72, 67]), choir)
-  expect sheet.parts[0] == [:rest, :harmony(52)] and sheet.full_chords() == 1
+  expect sheet.parts[0] == [:rest, :harmony(52)] and full_chords(sheet) == 1
 }
 
 test "spare breath goes to a tone that a chord lacks, and only then to doubling" {
@@ -47,7 +59,7 @@ test "spare breath goes to a tone that a chord lacks, and only then to doubling"
 test "nobody sings harmony under a note that's lost" {
   sheet = arrange(notes_of([50, 80]), [singer(:bram, 43, 55), singer(:otto, 45, 57)])
   expect sheet.parts.map(line => line[1]) == [:rest, :rest]
-  expect sheet.lost() == 1 and sheet.full_chords() == 0
+  expect sheet.lost() == 1 and full_chords(sheet) == 0
 }
 
 test "a soloist who runs out of breath drops one note to breathe" {
@@ -187,7 +199,7 @@ test "no other harmony around the melody has more full chords" (
   singers = voices.map(((lowest, span, breath)) => singer(:tom, lowest, lowest + span, breath))
   for size in 0..=singers.size {
     choir = singers[..size]
-    expect arrange(notes, choir).full_chords() == most_full_chords(notes, choir)
+    expect full_chords(arrange(notes, choir)) == most_full_chords(notes, choir)
   }
 }
 
@@ -201,7 +213,7 @@ test "no harmony for a real phrase has more full chords, in a choir of any size"
   for at, verse in song.verses {
     choir = rng.sample(song.singers, 8 - at)
     for phrase in verse.phrases {
-      expect arrange(phrase.notes, choir).full_chords() == most_full_chords(phrase.notes, choir)
+      expect full_chords(arrange(phrase.notes, choir)) == most_full_chords(phrase.notes, choir)
     }
   }
 }

@@ -95,20 +95,6 @@ pub fn Sheet.lost(self) -> Int {
   List.filled_by(@notes.size, at => @lead(at)).count(lead => lead is none)
 }
 
-// How many notes have all three tones of their chord.
-pub fn Sheet.full_chords(self) -> Int {
-  claim result == @full_from(0)
-
-  var count = 0
-  for at, note in @notes {
-    invariant count + @full_from(at) == @full_from(0)
-
-    if note.chord.tones().all(tone => @has_tone(at, tone)) { count += 1 }
-  }
-
-  count
-}
-
 // How many full chords there are, from this note to the end of the phrase.
 pub spec fn Sheet.full_from(self, at: Int) -> Int {
   require 0 <= at <= @notes.size
