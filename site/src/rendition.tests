@@ -33,7 +33,7 @@ fn fingerprint(smallest: Int, largest: Int, write: fn(Step) -> Text) -> Text {
       members = Caroler.all.filter(who => ((kept >> Int(who)) & 1) == 1)
       if not (smallest <= members.size <= largest) { continue }
       for phrase in song.verses[8 - members.size].phrases {
-        lines.append(render_moved(phrase.notes, 0, song.choir(members)).map(write))
+        lines.append(render_in_octave(phrase.notes, 0, song.choir(members)).map(write))
       }
     }
   }
@@ -65,7 +65,7 @@ test "a phrase is sung just as if it had been written at the height that it's ta
     for phrase in verse.phrases {
       move = best_move(phrase.notes, choir)
       notes = phrase.notes.map(note => Note { ..note, pitch: note.pitch + 12 * move })
-      rewritten.append(render_moved(notes, 0, choir))
+      rewritten.append(render_in_octave(notes, 0, choir))
     }
 
     steps = render(verse, choir)
