@@ -30,8 +30,8 @@ view Page() {
       // A new key stops the lane from sliding all the way back to the chapel.
       <Scene key={game.attempt}/>
       <div class="apron">
-        if game.walk.stage == :finished {
-          <Ending/>
+        if game.verdict is some(verdict) {
+          <Ending verdict={verdict}/>
         } else {
           <Stand/>
           <Controls/>

@@ -5,7 +5,7 @@ import widgets/toasts
 import ./controls { take_new_carol }
 import ./game
 import ./score { Tally }
-import ./verdict { Verdict, judge }
+import ./verdict { Verdict }
 
 fn headline(verdict: Verdict) -> Text {
   name = verdict.soloist.title
@@ -45,35 +45,34 @@ fn copy_link() {
   )
 }
 
-pub view Ending() {
-  live verdict = judge(game.song, game.walk.indoors)
+pub view Ending(verdict: Verdict) {
   live solo_notes = game.steps.size
 
   <section class="ending" aria-label="How it went">
-    <h2 id="verdict" tabindex="-1" autofocus>{headline(@verdict)}</h2>
+    <h2 id="verdict" tabindex="-1" autofocus>{headline(verdict)}</h2>
     <ul>
-      <Star title="The solo" is_earned={@verdict.is_solo_whole()}>
-        {notes_sung(@verdict.solo, @solo_notes)}
+      <Star title="The solo" is_earned={verdict.is_solo_whole()}>
+        {notes_sung(verdict.solo, @solo_notes)}
       </Star>
-      <Star title="The whole tune" is_earned={@verdict.is_tune_whole()}>
-        {notes_sung(@verdict.total, @verdict.notes)}
+      <Star title="The whole tune" is_earned={verdict.is_tune_whole()}>
+        {notes_sung(verdict.total, verdict.notes)}
       </Star>
-      <Star title="The fullest harmony" is_earned={@verdict.is_fullest()}>
-        {chords_sung(@verdict)}
+      <Star title="The fullest harmony" is_earned={verdict.is_fullest()}>
+        {chords_sung(verdict)}
       </Star>
     </ul>
-    if not @verdict.is_fullest() {
+    if not verdict.is_fullest() {
       <details>
         <summary>"Show a best way home"</summary>
-        <p>"Send in {@verdict.best.order.map(who => who.title).join(", then ")}."</p>
+        <p>"Send in {verdict.best.order.map(who => who.title).join(", then ")}."</p>
       </details>
     }
   </section>
   <div class="next">
-    <button class.primary={not @verdict.is_tune_whole()} on.click={game.start_over()}>
+    <button class.primary={not verdict.is_tune_whole()} on.click={game.start_over()}>
       "Walk it again"
     </button>
-    <button class.primary={@verdict.is_tune_whole()} on.click={take_new_carol()}>
+    <button class.primary={verdict.is_tune_whole()} on.click={take_new_carol()}>
       "Another carol"
     </button>
     <button class="ghost small" on.click={await copy_link()}>

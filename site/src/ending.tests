@@ -39,6 +39,9 @@ test "a phrase moved on the way leaves only the solo's star" {
   tab = finish(["Hugh", "Maud", "Nell", "Bram", "Pip", "Otto", "Edie"])
   expect tab.is_visible("Tom finishes the tune alone.") and earned(tab) == ["The solo"]
   expect tab.texts(css(".ending .figure"))[..2] == ["28 of 28 notes", "224 of 224 notes, 3 moved"]
+
+  // The tree's star goes with the solo's.
+  expect tab.count(css(".candle.lit path")) == 1
 }
 
 test "a walk that reaches the target by moving a phrase is told why it has no star for it" {

@@ -9,6 +9,7 @@ import ./presses
 import ./rendition { Step, render }
 import ./singers { Caroler }
 import ./speaker { Speaker }
+import ./verdict { Verdict, judge }
 import ./walk { Walk }
 
 pub type Motion = waiting | walking | paused
@@ -62,6 +63,9 @@ pub live sounding: Step? = if @tick is some(now) {
 } else {
   none
 }
+
+// How the walk went, once it's over. The ending's stars and the tree's both come from this.
+pub live verdict: Verdict? = if @walk.stage == :finished { judge(@song, @indoors) } else { none }
 
 fn random_number() -> Number { 1 + Random.below(highest_number) }
 

@@ -94,7 +94,7 @@ view Lane() {
   <g transform="translate({door_x + verse_count * stride} {doorstep_y})">
     <GreatTree
       candles={game.steps.map(step => game.walk.stage == :finished and step.lead() is not none)}
-      has_star={game.walk.stage == :finished and game.steps.all(step => step.fate() is :as_written)}
+      has_star={game.verdict is some(verdict) and verdict.is_solo_whole()}
     />
   </g>
 }

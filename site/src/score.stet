@@ -21,6 +21,8 @@ pub fn Tally.plus(self, other: Tally) -> Tally {
 // How many notes weren't sung as written. For the stars, a moved note is as bad as a lost one.
 pub fn Tally.spoiled(self) -> Int { @lost + @moved }
 
+pub fn Tally.is_as_written(self) -> Bool { @spoiled() == 0 }
+
 pub fn tally(verse: Verse, choir: [Singer]) -> Tally {
   // It counts just the notes that go unsung when the verse is rendered, and those that are sung at
   // another pitch than the written one.

@@ -1,6 +1,6 @@
 // How a finished walk went.
 import ./carol { Carol }
-import ./score { Route, Tally, best_route, tally }
+import ./score { Route, Tally, best_route, tally_for }
 import ./singers { Caroler }
 import ./walk { Walk }
 
@@ -17,7 +17,7 @@ pub fn judge(song: Carol, order: [Caroler]) -> Verdict {
     walked.is_tallied_as(result.total) and not order.has(result.soloist)
   }
 
-  claim if is_finished { result.solo == score.tally_for(song, [result.soloist]) }
+  claim if is_finished { result.solo == tally_for(song, [result.soloist]) }
 
   // The second star goes to just those walks that neither lose a note nor move one.
   claim if is_finished {
@@ -38,6 +38,7 @@ pub fn judge(song: Carol, order: [Caroler]) -> Verdict {
 
   var outside = Caroler.all.list(), total = Tally {}
   for verse, who in order {
+    invariant total.lost >= 0 and total.moved >= 0
     invariant if is_finished {
       score.are_different(outside)
         and outside.size == song.verses.size - verse
@@ -50,18 +51,18 @@ pub fn judge(song: Carol, order: [Caroler]) -> Verdict {
     }
 
     proof if is_finished { score.one_fewer(outside, who) }
-    total = total.plus(tally(song.verses[verse], song.choir(outside)))
+    total = total.plus(tally_for(song, outside))
     outside.retain(it => it != who)
   }
 
-  solo = tally(song.verses[order.size], song.choir(outside))
+  solo = tally_for(song, outside)
   notes = song.verses.sum(verse => verse.notes().size)
   Verdict { soloist: outside[0], notes, solo, total: total.plus(solo), best: best_route(song) }
 }
 
-pub fn Verdict.is_solo_whole(self) -> Bool { @solo.lost == 0 and @solo.moved == 0 }
+pub fn Verdict.is_solo_whole(self) -> Bool { @solo.is_as_written() }
 
-pub fn Verdict.is_tune_whole(self) -> Bool { @total.lost == 0 and @total.moved == 0 }
+pub fn Verdict.is_tune_whole(self) -> Bool { @total.is_as_written() }
 
 // Chords that were bought by losing or moving notes of the tune earn nothing.
 pub fn Verdict.is_fullest(self) -> Bool {
