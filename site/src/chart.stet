@@ -14,7 +14,8 @@ var pointed_at: Caroler? = none
 live outside = game.walk.outside
 live first_ahead = game.walk.verse + 1
 
-// Whose going is being tried out. At a door it's always whoever a press would send in.
+// Whose going is being tried out. At a door it's whoever a press would send in, wherever the
+// pointer is. In a pause there, the pointer comes first and the lantern holder second.
 live tried: Caroler? = if game.is_at_door {
   game.walk.holder()
 } else if @pointed_at is some(who) and @outside.has(who) and @outside.size > 1 {
@@ -114,53 +115,60 @@ view Range(singer: Singer) {
   </button>
 }
 
+// Where a verse is in the walk, and what's said of it if it has no lost or moved note.
+table Standing | if_as_written: Str {
+  past         | "whole"
+  current      | "whole"
+  ahead        | "in reach"
+}
+
+fn standing_of(verse: Int) -> Standing {
+  if verse >= @first_ahead { return :ahead }
+  if verse == game.walk.verse and game.walk.stage == :singing { :current } else { :past }
+}
+
 view VerseCard(number: Int) {
   live verse = game.song.verses[number]
-  live is_current = number == game.walk.verse and game.walk.stage == :singing
-  live fates = if number < @first_ahead {
-    game.renditions[number].map(step => step.fate())
-  } else {
+  live standing = standing_of(number)
+  live fates = if @standing == :ahead {
     @forecasts[number - @first_ahead]
+  } else {
+    game.renditions[number].map(step => step.fate())
   }
 
-  live lost = count_lost(@fates)
-  live moved = count_moved(@fates)
-
-  <li
-    class="verse"
-    class.current={@is_current}
-    class.past={number < @first_ahead and not @is_current}
-  >
+  <li class="verse" class.current={@standing == :current} class.past={@standing == :past}>
     <span class="title">
       if number == verse_count - 1 { "Solo" } else { "{verse_count - number} voices" }
     </span>
     <Roll verse={@verse} band={@tried.map(who => game.song.singer(who))}>
-      if number < @first_ahead {
+      if @standing == :ahead {
+        <NotesAhead verse={@verse} fates={@fates}/>
+      } else {
         <SungNotes
           steps={game.renditions[number]}
-          tick={if @is_current { game.tick } else { none }}
+          tick={if @standing == :current { game.tick } else { none }}
         />
-      } else {
-        <NotesAhead verse={@verse} fates={@fates}/>
       }
     </Roll>
     <span class="foot">
       <span class="phrase" title="Beats in the longest phrase">
         <Icon name={icons.wind}/>"{@verse.longest_phrase()}"
       </span>
-      <span class="fate" class.warning={@lost > 0}>
-        if @lost > 0 {
-          <span>
-            "{@lost} lost" if @moved > 0 { ", " }
-          </span>
-        } else if @moved == 0 {
-          <span>
-            if number < @first_ahead { "whole" } else { "in reach" }
-          </span>
-        }
-
-        if @moved > 0 { <span class="caution">"{@moved} moved"</span> }
-      </span>
+      <Outcome lost={count_lost(@fates)} moved={count_moved(@fates)} standing={@standing}/>
     </span>
   </li>
+}
+
+view Outcome(lost: Int, moved: Int, standing: Standing) {
+  <span class="fate" class.warning={lost > 0}>
+    match (lost, moved) {
+      (0, 0) => <span>{standing.if_as_written}</span>
+      (_, 0) => <span>"{lost} lost"</span>
+      (0, _) => <span class="caution">"{moved} moved"</span>
+      else => {
+        <span>"{lost} lost, "</span>
+        <span class="caution">"{moved} moved"</span>
+      }
+    }
+  </span>
 }
